@@ -1,0 +1,50 @@
+// A page of memory, and the commands that change one.
+import sha256
+
+const counters_per_page = 16
+pub const bits_per_page = counters_per_page * 32
+
+pub type Page = [u32; counters_per_page]
+pub type PageCount = Size where it >= 1
+pub type Slot = Int where 0 <= it < counters_per_page
+pub type Bit = Int where 0 <= it < bits_per_page
+pub type Checksum = [u8; 32]
+
+// Adds to one counter. Its result, which the computers vote on, is the counter's new value.
+pub data Command { page: Size, slot: Slot, amount: u32 }
+
+// What every computer holds at launch. No two pages are alike, so that a mix-up would show.
+pub fn at_launch(count: PageCount) -> List<Page> {
+  List.filled_by(count, number => [u32.wrap(number); counters_per_page])
+}
+
+pub fn apply(edit page: Page, command: Command) -> u32 {
+  page[command.slot] = page[command.slot] +% command.amount
+  page[command.slot]
+}
+
+pub fn flip(edit page: Page, bit: Bit) { page[bit / 32] ^= u32(1) << (bit % 32) }
+
+pub fn checksum(page: Page) -> Checksum {
+  var hash = sha256.Sha256.new()
+  for counter in page { hash.add(counter.be_bytes()) }
+  hash.digest()
+}
+
+test "a command adds to one counter, which wraps" {
+  var page: Page = [7; 16]
+  expect apply(edit page, Command { page: 0, slot: 2, amount: u32.max_value() }) == 6
+  expect page[2] == 6 and page.count(counter => counter == 7) == 15
+}
+
+test "every flipped bit gives a page another checksum" {
+  clean: Page = [0; 16]
+  var seen = Set.of([checksum(clean)])
+  for bit in 0..bits_per_page {
+    var page = copy clean
+    flip(edit page, bit)
+    seen.add(checksum(page))
+  }
+
+  expect seen.size == 513
+}
