@@ -1,0 +1,68 @@
+type Number = Int where 0 <= it < 5
+type Step = add(Number, amount: u32) | snapshot
+
+// The model keeps a whole copy of the pages for each checkpoint.
+test "snapshots match whole copies" (steps: List<Step>, choice: u8) {
+  var memory = Memory.new(5), plain = pages.at_launch(5), executed = 0
+  var copies = Map.of_pairs([(0, plain)])
+  for step in steps {
+    match step {
+      :add(number, amount) => {
+        plain[number][3] = plain[number][3] +% amount
+        executed += 1
+        expect memory.execute(Command { page: number, slot: 3, amount }) == plain[number][3]
+      }
+      :snapshot => if not copies.has(executed) {
+        memory.take_snapshot()
+        copies[executed] = plain
+      }
+    }
+  }
+
+  chosen = copies.keys()[Int(choice) % copies.size]
+  memory.forget_before(chosen)
+  for sequence, whole in copies {
+    is_held = sequence >= chosen
+    whole_tree = Tree.of(whole)
+    for number in 0..5 {
+      expect memory.page_at(sequence, number) == if is_held { whole[number] } else { none }
+    }
+
+    for node in 1..10 {
+      expect memory.checksum_at(sequence, node) == if is_held { whole_tree.at(node) } else { none }
+    }
+  }
+
+  memory.roll_back(chosen)
+  expect memory.executed == chosen and memory.pages == copies[chosen]
+  expect memory.tree == Tree.of(copies[chosen])
+}
+
+test "a flip is silent until the pages are hashed again" {
+  var memory = Memory.new(4)
+  clean = memory.tree.root()
+  memory.flip(2, 9)
+  expect memory.tree.root() == clean
+  memory.rehash()
+  expect memory.tree.root() != clean
+  memory.restore(2, pages.at_launch(4)[2])
+  expect memory.tree.root() == clean
+}
+
+test "there's no answer for a node, a page or a checkpoint that doesn't exist" {
+  memory = Memory.new(4)
+  expect memory.checksum_at(0, each(-1, 0, 8)) is none
+  expect memory.page_at(0, each(-1, 4)) is none
+  expect memory.checksum_at(16, 1) is none and memory.page_at(-1, 0) is none
+}
+
+test "recent sequences stop at the limit" {
+  var memory = Memory.new(1)
+  for _ in 0..5 {
+    _ = memory.execute(Command { page: 0, slot: 0, amount: 1 })
+    memory.take_snapshot()
+  }
+
+  expect memory.recent_sequences(2, 3) == [2, 3]
+  expect memory.recent_sequences(9, 1) == [0, 1]
+}
