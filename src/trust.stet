@@ -1,0 +1,68 @@
+// Which checkpoints to believe.
+import ./crew { Id }
+import ./pages { Checksum }
+
+// The root of the memory's tree after the first `sequence` commands.
+pub data Checkpoint { sequence: Int, root: Checksum }
+
+// What each peer last vouched for. A computer's own word counts for nothing here.
+pub type Vouchers { pub readonly me: Id, pub readonly by_peer: [List<Checkpoint>; crew.size] }
+
+pub fn Vouchers.new(me: Id) -> Vouchers {
+  claim result.me == me
+  claim every list in result.by_peer { list.is_empty() }
+
+  Vouchers { me, by_peer: [[], [], [], []] }
+}
+
+pub fn Vouchers.hear(edit self, peer: Id, checkpoints: [Checkpoint]) {
+  // A peer speaks only for itself.
+  claim @me == old @me and @by_peer[peer] == checkpoints
+  claim every other in 0..crew.size {
+    if other != peer { @by_peer[other] == old @by_peer[other] }
+  }
+
+  @by_peer[peer] = copy checkpoints
+}
+
+spec fn Vouchers.is_vouched_by(self, peer: Id, checkpoint: Checkpoint) -> Bool {
+  peer != @me and @by_peer[peer].has(checkpoint)
+}
+
+pub fn Vouchers.trusts(self, checkpoint: Checkpoint) -> Bool {
+  // Two different peers are needed, and are enough.
+  claim result == any one in 0..4 {
+    any other in 0..one {
+      @is_vouched_by(one, checkpoint) and @is_vouched_by(other, checkpoint)
+    }
+  }
+
+  // Whichever computer is faulty, its word alone is never believed.
+  claim every faulty in 0..4 {
+    if result {
+      any peer in 0..4 { peer != faulty and @is_vouched_by(peer, checkpoint) }
+    }
+  }
+
+  var count = 0
+  for peer, list in @by_peer {
+    if peer != @me and list.has(checkpoint) { count += 1 }
+  }
+
+  count > crew.max_faulty
+}
+
+// The newest of the trusted checkpoints that are `wanted`.
+pub fn Vouchers.newest_trusted(self, wanted: fn(Checkpoint) -> Bool) -> Checkpoint? {
+  claim if result is some(checkpoint) { @trusts(checkpoint) }
+
+  var newest: Checkpoint? = none
+  for list in @by_peer {
+    for candidate in list {
+      if newest is some(best) and best.sequence >= candidate.sequence { continue }
+      if @trusts(candidate) and wanted(candidate) { newest = candidate }
+    }
+  }
+
+  newest
+}
