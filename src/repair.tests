@@ -1,0 +1,83 @@
+fn repair_of(page_count: Int) -> Repair {
+  Repair.new(Checkpoint { sequence: 0, root: Memory.new(page_count).tree.root() })
+}
+
+// Puts each open question to a peer, and returns how many there were.
+fn ask(edit repair: Repair, edit own: Memory, peer: Memory) -> Int {
+  questions = repair.questions()
+  for question in questions {
+    repair.accept(edit own, answer(peer, question) else panic("the peer holds the checkpoint"))
+  }
+
+  questions.size
+}
+
+// Returns how many questions it took.
+fn finish(edit repair: Repair, edit own: Memory, peer: Memory) -> Int {
+  var asked = 0
+  for _ in 0..50 {
+    if repair.check(edit own) { return asked }
+    asked += ask(edit repair, edit own, peer)
+  }
+
+  panic("the repair didn't finish")
+}
+
+test "exactly the damaged pages are fetched" (flips: List<(u8, pages.Bit)>) {
+  count = each(1, 2, 7, 16)
+  peer = Memory.new(count)
+  var own = Memory.new(count), repair = repair_of(count)
+  for (number, bit) in flips { own.flip(Int(number) % count, bit) }
+  damaged = List.filled_by(count, n => n).filter(n => own.pages[n] != peer.pages[n])
+
+  _ = finish(edit repair, edit own, peer)
+  expect repair.repaired.sorted() == damaged
+  expect own.pages == peer.pages and own.tree == peer.tree
+}
+
+test "one bad page in 256 takes one question for each level of the tree" {
+  var own = Memory.new(256), repair = repair_of(256)
+  own.flip(200, 5)
+  expect finish(edit repair, edit own, Memory.new(256)) == 9
+}
+
+test "a peer's damaged page or tree is refused" {
+  var own = Memory.new(8), repair = repair_of(8), bad_peer = Memory.new(8)
+  own.flip(3, 0)
+  bad_peer.flip(3, 1)
+  if each(false, true) { bad_peer.rehash() }
+  before = own.pages
+  for _ in 0..10 {
+    expect not repair.check(edit own)
+    _ = ask(edit repair, edit own, bad_peer)
+  }
+
+  expect own.pages == before
+  _ = finish(edit repair, edit own, Memory.new(8))
+  expect repair.repaired == [3]
+}
+
+test "made-up answers change nothing" (answers: List<Answer>) {
+  var own = Memory.new(2), repair = repair_of(2)
+  own.flip(0, 40)
+  expect not repair.check(edit own)
+  before = (own.pages, repair.questions())
+  for given in answers { repair.accept(edit own, given) }
+  expect (own.pages, repair.questions()) == before
+}
+
+test "a page that's damaged after the walk has passed it is still repaired" {
+  peer = Memory.new(8)
+  var own = Memory.new(8), repair = repair_of(8)
+  own.flip(7, 0)
+  expect not repair.check(edit own)
+  _ = ask(edit repair, edit own, peer)
+  own.flip(0, 0)
+  _ = finish(edit repair, edit own, peer)
+  expect repair.repaired == [7, 0] and own.pages == peer.pages
+}
+
+test "a question about no node gets no answer" {
+  expect answer(Memory.new(4), Question { sequence: 0, node: each(-1, 0, 8, Int.max_value()) })
+    is none
+}
