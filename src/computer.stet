@@ -4,40 +4,149 @@ import ./ground { Downlink, Uplink }
 import ./memory { Memory }
 import ./messages { Letter, Status }
 import ./pages { Bit, Command, PageCount }
-import ./tree { root_node }
+import ./repair { Repair }
+import ./rotation { Rotation }
+import ./tree { Tree, root_node }
 import ./trust { Checkpoint, Vouchers }
 
 // Peers are seldom at the same command, so each vouches for its last few checkpoints.
 const recent_checkpoints = 4
+
+const boot_ticks = 10
 
 pub type Interval = Size where it >= 1
 
 pub data Config {
   page_count: PageCount,
   checkpoint_every: Interval,  // in commands
+  restart_every: Interval,     // in ticks, from one computer's restart to the next one's
 }
+
+// A recovery goes through every phase after the first, in this order.
+pub type Phase =
+  | working
+  | booting(until: Int)  // neither sends nor receives
+  | choosing             // waits for a checkpoint to trust
+  | checking(Repair)
+  | replaying
+
+pub type Event =
+  | restarted
+  | passed(Checkpoint, repaired: List<Size>)  // every page matches this checkpoint
+  | rejoined
 
 pub type Computer {
   pub readonly id: Id,
   config: Config,
+  pub readonly phase: Phase = :working,
   pub readonly memory: Memory,
+  pub readonly rotation: Rotation,
   vouchers: Vouchers,
   agreed: [Int; crew.size] = [0; crew.size],  // each computer's last agreed checkpoint
   queue: Deque<Command> = Deque(),  // the commands that come next
   results: Deque<u32> = Deque(),  // those of the last commands, until the ground settles them
+  issued: Int? = none,  // none until the ground is heard from, and again after a restart
   settled: Int = 0,
 }
+  claim @rotation.me == @id and @vouchers.me == @id
+  // A computer recovers only in its own turn.
+  claim @phase is :working or @rotation.is_my_turn()
 
 pub fn Computer.new(id: Id, config: Config) -> Computer {
-  Computer { id, config, memory: Memory.new(config.page_count), vouchers: Vouchers.new(id) }
+  Computer {
+    id,
+    config,
+    memory: Memory.new(config.page_count),
+    rotation: Rotation.new(id),
+    vouchers: Vouchers.new(id),
+  }
 }
+
+pub fn Computer.is_recovering(self) -> Bool { @phase is not :working }
 
 pub fn Computer.flip(edit self, page_number: Size, bit: Bit) { @memory.flip(page_number, bit) }
 
-// Does one tick's work.
-pub fn Computer.step(edit self) {
-  @execute_queue()
-  @agree_on_checkpoint()
+// Does one tick's work. Nothing else moves a computer from one phase to the next.
+pub fn Computer.step(edit self, now: Int) -> Event? {
+  // Pages are only checked against a checkpoint that was trusted when the check began.
+  claim if @phase is :checking(job) {
+    if old @phase is :checking(before) {
+      job.checkpoint == before.checkpoint
+    } else {
+      (old @vouchers).trusts(job.checkpoint)
+    }
+  }
+
+  // Replay begins only when the pages, hashed afresh, give that checkpoint's root.
+  claim if @phase is :replaying and old @phase is not :replaying {
+    old @phase is :checking(job) and Tree.of(@memory.pages).root() == job.checkpoint.root
+  }
+
+  // A recovery ends only by replaying all that the ground has announced since the restart.
+  claim if @phase is :booting(_) and old @phase is :working { @issued is none }
+  claim if @phase is :working and old @phase is not :working {
+    old @phase is :replaying and @issued is some(count) and @memory.executed >= count
+  }
+
+  match @phase {
+    :working => {
+      if @rotation.is_due(now, @config.restart_every) and @rotation.is_my_turn() {
+        @restart(now)
+        return :restarted
+      }
+
+      @execute_queue()
+      @agree_on_checkpoint()
+    }
+    :booting(until) => if now >= until { @phase = :choosing }
+    :choosing => @choose_checkpoint()
+    :checking(_) => return @check_pages()
+    :replaying => {
+      @execute_queue()
+      if @issued is some(count) and @memory.executed >= count {
+        @phase = :working
+        @rotation.finish_turn()
+        return :rejoined
+      }
+    }
+  }
+
+  none
+}
+
+fn Computer.restart(edit self, now: Int) {
+  proved require @rotation.is_my_turn()
+
+  @phase = :booting(now + boot_ticks)
+  @vouchers = Vouchers.new(@id)
+  @issued = none
+}
+
+// Only a checkpoint that this computer has reached will do, or pages that are merely out of date
+// would be fetched. So one that has fallen behind catches up first, without voting.
+fn Computer.choose_checkpoint(edit self) {
+  proved require @phase is :choosing
+
+  chosen = @vouchers.newest_trusted(each => {
+    @may_agree_on(each.sequence) and @checkpoint_at(each.sequence) is not none
+  })
+
+  checkpoint = chosen else return @execute_queue()
+  @memory.roll_back(checkpoint.sequence)
+  @agreed[@id] = checkpoint.sequence
+  @queue.clear()
+  @results.clear()
+  @phase = :checking(Repair.new(checkpoint))
+}
+
+fn Computer.check_pages(edit self) -> Event? {
+  if edit @phase is :checking(job) and job.check(edit @memory) {
+    passed = Event.passed(job.checkpoint, job.repaired)
+    @phase = :replaying
+    return passed
+  }
+
+  none
 }
 
 fn Computer.execute_queue(edit self) {
@@ -58,57 +167,108 @@ fn Computer.checkpoint_at(self, sequence: Int) -> Checkpoint? {
   Checkpoint { sequence, root: try @memory.checksum_at(sequence, root_node) }
 }
 
-// A checkpoint waits for the ground to settle its commands. A recovery replays only the later ones,
-// and could otherwise leave a command without the votes that it needs.
+// Peers may have dropped the checkpoints before the last agreed one. And a checkpoint waits for the
+// ground to settle its commands, since a recovery replays only the later ones, and could otherwise
+// leave a command without the votes that it needs.
+fn Computer.may_agree_on(self, sequence: Int) -> Bool { @agreed[@id] <= sequence <= @settled }
+
 fn Computer.agree_on_checkpoint(edit self) {
   newer = @vouchers.newest_trusted(each => {
-    @agreed[@id] < each.sequence <= @settled and @checkpoint_at(each.sequence) == each
+    @may_agree_on(each.sequence) and @checkpoint_at(each.sequence) == each
   })
 
   if newer is some(checkpoint) { @agreed[@id] = checkpoint.sequence }
 
-  // A computer whose damage has reached its checksums agrees on nothing newer, so its last good
-  // checkpoint is kept by everyone until it has been repaired.
+  // A computer whose damage has reached its checksums agrees on nothing newer, so its peers keep
+  // its last good checkpoint for it.
   @memory.forget_before(@agreed.min() else panic("there are four computers"))
 }
 
 pub fn Computer.receive_uplink(edit self, uplink: Uplink) {
+  claim identical(@phase, old @phase)
+
+  if @phase is :booting(_) { return }
+  @issued = max(@issued else 0, uplink.issued)
   @settled = max(@settled, uplink.settled)
   for offset, command in uplink.commands {
     if uplink.first_command + offset == @next_command() { @queue.push_back(command) }
   }
 }
 
-pub fn Computer.receive(edit self, letter: Letter) {
+// Returns the reply, if there is one.
+pub fn Computer.receive(edit self, letter: Letter) -> Letter? {
+  // No letter can move a computer to another phase, or a check to another checkpoint.
+  claim if old @phase is :checking(before) {
+    @phase is :checking(job) and job.checkpoint == before.checkpoint
+  } else {
+    identical(@phase, old @phase)
+  }
+
+  if @phase is :booting(_) or letter.from == @id { return none }
   match letter.message {
     :status(status) => @hear_status(letter.from, status)
+    :question(question) => {
+      return Letter {
+        from: @id,
+        to: letter.from,
+        message: :answer(try repair.answer(@memory, question)),
+      }
+    }
+    :answer(answer) => if edit @phase is :checking(job) { job.accept(edit @memory, answer) }
   }
+
+  none
 }
 
 fn Computer.hear_status(edit self, peer: Id, status: Status) {
-  if peer == @id { return }
+  // A status from before the peer's last recovery may vouch for what it no longer holds.
+  if status.recoveries < @rotation.finished[peer] { return }
+  @rotation.hear(peer, status.recoveries)
   @agreed[peer] = max(@agreed[peer], status.agreed)
   @vouchers.hear(peer, status.vouches_for)
 }
 
 // What to tell the ground at a heartbeat.
-pub fn Computer.downlink(self) -> Downlink {
-  votes = List.filled_by(min(@results.size, ground.batch_size), offset => @results[offset])
+pub fn Computer.downlink(self) -> Downlink? {
+  // A recovering computer casts no vote.
+  claim if result is some(message) and @phase is not :working { message.votes.is_empty() }
+
+  if @phase is :booting(_) { return none }
+  count = if @is_recovering() { 0 } else { min(@results.size, ground.batch_size) }
+  votes = List.filled_by(count, offset => @results[offset])
   Downlink { from: @id, next_command: @next_command(), first_vote: @first_vote(), votes }
 }
 
-// What to tell the peers at a heartbeat.
-pub fn Computer.letters(self) -> List<Letter> {
-  status = Status { agreed: @agreed[@id], vouches_for: @vouches_for() }
-  var letters = List<Letter>()
-  for peer in 0..crew.size {
-    if peer != @id {
-      letters.push(Letter { from: @id, to: peer, message: :status(status) })
+// What to tell the peers at a heartbeat. A repair's open questions go to each peer in turn, which
+// gets past both a lost letter and a peer whose own copy is bad.
+pub fn Computer.letters(self, heartbeat: Size) -> List<Letter> {
+  // A recovering computer vouches for nothing.
+  claim every letter in result {
+    if letter.message is :status(status) and @phase is not :working {
+      status.vouches_for.is_empty()
+    }
+  }
+
+  if @phase is :booting(_) { return [] }
+  status = Status {
+    recoveries: @rotation.finished[@id],
+    agreed: @agreed[@id],
+    vouches_for: if @is_recovering() { [] } else { @vouches_for() },
+  }
+
+  var letters =
+    List.filled_by(crew.size - 1, n => Letter { from: @id, to: @peer(n), message: :status(status) })
+  if @phase is :checking(job) {
+    for question in job.questions() {
+      letters.push(Letter { from: @id, to: @peer(heartbeat), message: :question(question) })
     }
   }
 
   letters
 }
+
+// Counts round the other computers.
+fn Computer.peer(self, n: Size) -> Id { (@id + 1 + n % (crew.size - 1)) % crew.size }
 
 // Includes everyone's last agreed checkpoint, so that there's one to recover to when the newer ones
 // all differ.

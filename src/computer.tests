@@ -1,9 +1,16 @@
 import ./ground { Ground }
 
-const small = Config { page_count: 4, checkpoint_every: 4 }
+const small = Config { page_count: 4, checkpoint_every: 4, restart_every: 100 }
 
-// Four computers and the ground, with every message delivered at once.
-type Bench { computers: List<Computer>, station: Ground }
+// Four computers and the ground, with a heartbeat at every tick and each message delivered at once.
+type Bench {
+  computers: List<Computer>,
+  station: Ground,
+  now: Int = 0,
+  events: List<(Id, Event)> = [],
+  silenced: List<Id> = [],  // whose letters are lost
+  is_ground_silent: Bool = false,
+}
 
 fn Bench.new() -> Bench {
   Bench { computers: List.filled_by(4, id => Computer.new(id, small)), station: Ground.new() }
@@ -14,15 +21,33 @@ fn Bench.issue(edit self, count: Int) {
   for _ in 0..count { @station.issue(Command { page: 0, slot: 0, amount: 1 }) }
 }
 
-fn Bench.run(edit self, heartbeats: Int) {
-  for _ in 0..heartbeats {
+fn Bench.run(edit self, ticks: Int) {
+  for _ in 0..ticks {
     for id in 0..4 {
-      @computers[id].step()
-      uplink = @station.receive(@computers[id].downlink())
-      @computers[id].receive_uplink(uplink)
-      for letter in @computers[id].letters() { @computers[letter.to].receive(letter) }
+      if @computers[id].step(@now) is some(event) { @events.push((id, event)) }
+      if @computers[id].downlink() is some(message) and not @is_ground_silent {
+        @computers[id].receive_uplink(@station.receive(message))
+      }
+
+      for letter in @computers[id].letters(@now) { @deliver(letter) }
     }
+
+    @now += 1
   }
+}
+
+fn Bench.deliver(edit self, letter: Letter) {
+  if @silenced.has(letter.from) { return }
+  if @computers[letter.to].receive(letter) is some(reply) { @deliver(reply) }
+}
+
+// The checkpoint and the repaired pages of each check that has passed.
+fn Bench.passes(self) -> List<(Int, List<Size>)> {
+  @events.filter_map(((_, event)) => if event is :passed(checkpoint, repaired) {
+    (checkpoint.sequence, repaired)
+  } else {
+    none
+  })
 }
 
 test "commands are voted on, checkpoints are agreed, and older ones are dropped" {
@@ -32,7 +57,7 @@ test "commands are voted on, checkpoints are agreed, and older ones are dropped"
   expect bench.station.results == [1, 2, 3, 4, 5, 6, 7, 8, 9, 10]
   for each in bench.computers {
     expect each.agreed == [8, 8, 8, 8] and each.checkpoint_at(4) is none
-    expect each.downlink().votes.is_empty()
+    expect each.downlink()?.votes == []
   }
 }
 
@@ -63,6 +88,84 @@ test "repeated and early commands aren't executed out of turn" {
     })
   }
 
-  alone.step()
+  expect alone.step(0) is none
   expect alone.downlink() == Downlink { from: 0, next_command: 3, first_vote: 0, votes: [1, 2, 3] }
+}
+
+test "healthy computers restart in rotation, and fetch nothing" {
+  var bench = Bench.new()
+  bench.issue(10)
+  bench.run(600)
+  restarts = bench.events.filter(((_, event)) => event is :restarted)
+  expect restarts.map(((id, _)) => id) == [0, 1, 2, 3, 0]
+  expect bench.passes() == List.filled(5, (8, List<Size>()))
+}
+
+test "a recovery fetches the damaged pages, and replays what came after the checkpoint" {
+  var bench = Bench.new()
+  bench.issue(6)
+  bench.run(10)
+  bench.computers[0].flip(0, 10)
+  bench.computers[0].flip(3, 10)
+  bench.issue(4)
+  bench.run(102)
+  expect bench.computers[0].phase is :checking(_)
+
+  bench.issue(3)
+  bench.run(20)
+  expect bench.passes() == [(8, [0, 3])]
+  expect not bench.computers[0].is_recovering()
+  expect bench.computers[0].memory.pages == bench.computers[1].memory.pages
+  expect bench.station.results == List.filled_by(13, number => u32(number + 1))
+}
+
+test "with one peer to vouch, a recovery waits, and so does the next restart" {
+  var bench = Bench.new()
+  bench.run(90)
+  bench.silenced = [2, 3]
+  bench.issue(5)
+  bench.run(300)
+  expect bench.computers[0].phase is :choosing and bench.events == [(0, :restarted)]
+  expect bench.station.results.size == 5
+
+  bench.silenced = []
+  bench.run(10)
+  expect bench.events.last() == (1, :restarted) and not bench.computers[0].is_recovering()
+}
+
+test "a computer whose pages have passed doesn't vote until it has replayed" {
+  var bench = Bench.new()
+  bench.issue(6)
+  bench.run(99)
+  bench.is_ground_silent = true
+  bench.run(50)
+  expect bench.computers[0].phase is :replaying and bench.computers[0].memory.executed == 4
+
+  bench.is_ground_silent = false
+  bench.run(2)
+  expect bench.computers[0].phase is :working and bench.computers[0].memory.executed == 6
+}
+
+test "a computer that has fallen behind catches up, and fetches no page that's only out of date" {
+  var bench = Bench.new()
+  bench.run(101)
+  bench.issue(400)
+  bench.run(90)
+  expect bench.passes().map(((_, repaired)) => repaired.size) == [0]
+  expect bench.computers[0].memory.executed == 400
+}
+
+test "three computers that all disagree recover from their last good checkpoint" {
+  var bench = Bench.new()
+  bench.issue(4)
+  bench.run(10)
+  for id in 0..3 { bench.computers[id].flip(0, 10 + id) }
+  bench.issue(40)
+  bench.run(80)
+  expect bench.station.results.size == 4
+
+  // Once the first is repaired, it and the undamaged one vouch for a newer checkpoint.
+  bench.run(300)
+  expect bench.passes() == [(4, [0]), (44, [0]), (44, [0])]
+  expect bench.station.results == List.filled_by(44, number => u32(number + 1))
 }
