@@ -1,0 +1,60 @@
+// The four computers, and the simulated links that join them to each other and to the ground.
+import random
+import ./computer { Computer, Config, Event }
+import ./crew { Id }
+import ./ground { Downlink, Ground, Uplink }
+import ./messages { Letter }
+import ./network { Chance, Link }
+import ./pages { Bit }
+
+const heartbeat_ticks = 4
+
+pub type Satellite {
+  pub readonly computers: List<Computer>,
+  bus: Link<Letter>,
+  downlink: Link<Downlink>,
+  uplink: Link<Uplink>,
+}
+
+pub fn Satellite.new(config: Config, drop_chance: Chance, seed: u64) -> Satellite {
+  Satellite {
+    computers: List.filled_by(crew.size, id => Computer.new(id, config)),
+    bus: network.link(drop_chance, random.stream(seed, 0)),
+    downlink: network.link(drop_chance, random.stream(seed, 1)),
+    uplink: network.link(drop_chance, random.stream(seed, 2)),
+  }
+}
+
+pub fn Satellite.messages_sent(self) -> Int { @bus.sent + @downlink.sent + @uplink.sent }
+
+pub fn Satellite.messages_dropped(self) -> Int {
+  @bus.dropped + @downlink.dropped + @uplink.dropped
+}
+
+pub fn Satellite.flip(edit self, id: Id, page_number: Size, bit: Bit) {
+  @computers[id].flip(page_number, bit)
+}
+
+// Delivers what has arrived, lets each computer work, and returns what happened to them.
+pub fn Satellite.tick(edit self, now: Size, edit station: Ground) -> List<(Id, Event)> {
+  while @downlink.receive(now) is some(message) { @uplink.send(now, station.receive(message)) }
+  while @uplink.receive(now) is some(message) { @computers[message.to].receive_uplink(message) }
+  while @bus.receive(now) is some(letter) { @deliver(now, letter) }
+
+  var events = List<(Id, Event)>()
+  for id in 0..crew.size {
+    if @computers[id].step(now) is some(event) { events.push((id, event)) }
+    if now % heartbeat_ticks == 0 { @send_heartbeat(now, id) }
+  }
+
+  events
+}
+
+fn Satellite.deliver(edit self, now: Size, letter: Letter) {
+  if @computers[letter.to].receive(letter) is some(reply) { @bus.send(now, reply) }
+}
+
+fn Satellite.send_heartbeat(edit self, now: Size, id: Id) {
+  if @computers[id].downlink() is some(message) { @downlink.send(now, message) }
+  for letter in take @computers[id].letters(now / heartbeat_ticks) { @bus.send(now, letter) }
+}
