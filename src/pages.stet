@@ -1,7 +1,7 @@
 // A page of memory, and the commands that change one.
 import sha256
 
-const counters_per_page = 16
+pub const counters_per_page = 16
 pub const bits_per_page = counters_per_page * 32
 
 pub type Page = [u32; counters_per_page]

@@ -1,0 +1,136 @@
+// Flies the satellite through a scenario, and judges it against a memory that's never damaged.
+import random
+import ./computer { Config, Event, Interval }
+import ./crew { Id }
+import ./faults { Faults }
+import ./ground { Ground }
+import ./memory { Memory }
+import ./network { Chance }
+import ./pages { Bit, Command }
+import ./satellite { Satellite }
+import ./trust { Checkpoint }
+
+pub data Flip { tick: Size, computer: Id, page: Size, bit: Bit }
+
+pub data Scenario {
+  seed: u64,
+  config: Config,
+  command_every: Interval,  // in ticks
+  drop_chance: Chance,      // for each message
+  flip_chance: Chance,      // for each computer at each tick
+  flips: List<Flip>,        // besides the random ones
+}
+
+pub data Recovery {
+  computer: Id,
+  began: Size,
+  checkpoint: Int? = none,  // the one that its pages matched, once they did
+  repaired: List<Size> = [],
+  rejoined: Size? = none,
+  replayed: Int = 0,
+}
+
+pub type Simulation {
+  pub readonly scenario: Scenario,
+  pub readonly now: Size = 0,
+  pub readonly craft: Satellite,
+  pub readonly station: Ground = Ground.new(),
+  // These are apart, so that a change to one option leaves the other events where they were.
+  command_rng: random.Rng,
+  flip_rng: random.Rng,
+  flawless: Memory,
+  right_results: List<u32> = [],
+  right_checkpoints: Set<Checkpoint>,
+  pub readonly faults: Faults = Faults.new(),
+  pub readonly recoveries: List<Recovery> = [],
+  pub readonly bits_flipped: Int = 0,
+  pub readonly wrong_checkpoints: Int = 0,
+  pub readonly longest_wait: Int = 0,  // in ticks, that a command has gone without a result
+}
+
+pub fn Simulation.new(scenario: Scenario) -> Simulation {
+  flawless = Memory.new(scenario.config.page_count)
+  Simulation {
+    scenario,
+    craft: Satellite.new(scenario.config, scenario.drop_chance, scenario.seed),
+    command_rng: random.stream(scenario.seed, 3),  // The satellite's links use 0 to 2.
+    flip_rng: random.stream(scenario.seed, 4),
+    right_checkpoints: Set.of([Checkpoint { sequence: 0, root: flawless.tree.root() }]),
+    flawless,
+  }
+}
+
+pub fn Simulation.run(edit self, ticks: Size) {
+  for _ in 0..ticks {
+    if @now % @scenario.command_every == 0 { @issue_command() }
+    @irradiate()
+    @faults.observe(@now)
+    if @station.results.size < @station.commands.size {
+      @longest_wait = max(@longest_wait, @now - @station.results.size * @scenario.command_every)
+    }
+
+    for (id, event) in take @craft.tick(@now, edit @station) { @record(id, event) }
+    @now += 1
+  }
+}
+
+pub fn Simulation.wrong_results(self) -> Int {
+  var wrong = 0
+  for number, value in @station.results {
+    if value != @right_results[number] { wrong += 1 }
+  }
+
+  wrong
+}
+
+fn Simulation.issue_command(edit self) {
+  command = Command {
+    page: @command_rng.below(@scenario.config.page_count),
+    slot: @command_rng.below(pages.counters_per_page),
+    amount: u32.wrap(@command_rng.next()),
+  }
+
+  @station.issue(command)
+  @right_results.push(@flawless.execute(command))
+  if @flawless.executed % @scenario.config.checkpoint_every == 0 {
+    @right_checkpoints.add(Checkpoint { sequence: @flawless.executed, root: @flawless.tree.root() })
+  }
+}
+
+fn Simulation.irradiate(edit self) {
+  var flips = @scenario.flips.filter(flip => flip.tick == @now)
+  for id in 0..crew.size {
+    if not @flip_rng.chance(@scenario.flip_chance) { continue }
+    page = @flip_rng.below(@scenario.config.page_count)
+    flips.push(Flip { tick: @now, computer: id, page, bit: @flip_rng.below(pages.bits_per_page) })
+  }
+
+  for flip in flips {
+    @craft.flip(flip.computer, flip.page, flip.bit)
+    @faults.mark(flip.computer, true)
+    @bits_flipped += 1
+  }
+}
+
+// Recoveries never overlap, so an event that doesn't begin one belongs to the last.
+fn Simulation.record(edit self, id: Id, event: Event) {
+  if event is :restarted { @recoveries.push(Recovery { computer: id, began: @now }) }
+  edit recovery = @recoveries[@recoveries.size - 1]
+  match event {
+    :restarted => {}
+    :passed(checkpoint, repaired) => {
+      recovery.checkpoint = checkpoint.sequence
+      recovery.repaired = repaired
+
+      // Two peers with the very same damage can vouch for a wrong checkpoint.
+      is_wrong = not @right_checkpoints.has(checkpoint)
+      @faults.mark(id, is_wrong)
+      if is_wrong { @wrong_checkpoints += 1 }
+    }
+    :rejoined => {
+      sequence = recovery.checkpoint else panic("a computer rejoins only after its check")
+      recovery.rejoined = @now
+      recovery.replayed = @craft.computers[id].memory.executed - sequence
+    }
+  }
+}

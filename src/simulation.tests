@@ -1,0 +1,83 @@
+import ./faults { Period }
+
+fn quiet_but_for(take flips: List<Flip>) -> Scenario {
+  config = Config { page_count: 4, checkpoint_every: 8, restart_every: 100 }
+  Scenario { seed: 1, config, command_every: 2, drop_chance: 0.0, flip_chance: 0.0, flips }
+}
+
+fn flown(scenario: Scenario, ticks: Size) -> Simulation {
+  var flight = Simulation.new(scenario)
+  flight.run(ticks)
+  flight
+}
+
+fn flip(tick: Size, id: Id, page: Size, bit: Bit) -> Flip { Flip { tick, computer: id, page, bit } }
+
+test "results keep coming while one computer recovers and another is damaged" {
+  flight = flown(quiet_but_for([flip(5, 3, 2, 0)]), 490)
+  expect flight.recoveries.map(each => each.began) == [100, 200, 300, 400]
+  expect flight.recoveries.map(each => each.repaired) == [[], [], [], [2]]
+  expect flight.recoveries.all(each => each.rejoined is not none and each.replayed > 0)
+  expect flight.faults.excess.is_empty() and flight.wrong_results() == 0
+
+  // A heartbeat to ask for the command and one to vote, and three messages of up to 5 ticks each.
+  expect flight.longest_wait <= 2 * 4 + 3 * 5
+}
+
+test "excess faults last from the second flip until the first repair" {
+  flight = flown(quiet_but_for([flip(5, 0, 1, 0), flip(40, 2, 3, 9)]), 390)
+  expect flight.faults.excess is [Period { first: 40, last, computers }]
+    and computers == [0, 2]
+    and flight.recoveries[0].began < last
+    and flight.recoveries[0].rejoined == last + 1
+  expect flight.faults.is_damaged == [false; 4]
+}
+
+test "the same damage in several computers can win, and is counted" {
+  flight = flown(quiet_but_for([flip(0, 1, 0, 0), flip(0, 2, 0, 0), flip(0, 3, 0, 0)]), 190)
+  expect flight.wrong_checkpoints == 1 and flight.wrong_results() > 0
+  expect flight.faults.is_damaged == [true; 4]
+  expect flight.faults.excess == [Period { first: 0, last: 189, computers: [1, 2, 3, 0] }]
+}
+
+test "a page with no good copy stops the rotation" {
+  flight = flown(quiet_but_for(List.filled_by(4, id => flip(0, id, 0, id))), 900)
+  expect flight.recoveries == [Recovery { computer: 0, began: 100 }]
+}
+
+type Level = Int where 0 <= it <= 5
+
+// The model is a whole copy of the right pages after each command.
+test "whatever the damage, no tick of excess faults is left out" (
+  seed: u64,
+  loss: Level,
+  radiation: Level,
+) {
+  var flight = Simulation.new(Scenario {
+    ..quiet_but_for([]),
+    seed,
+    drop_chance: F64(loss) / 10.0,
+    flip_chance: F64(radiation) / 1000.0,
+  })
+
+  var history: List<List<pages.Page>> = [pages.at_launch(4)], excess_ticks = List<Int>()
+  for now in 0..1000 {
+    damaged =
+      flight.craft.computers.count(each => each.memory.pages != history[each.memory.executed])
+    if damaged > 1 { excess_ticks.push(now) }
+
+    flight.run(1)
+    expect flight.craft.computers.count(each => each.is_recovering()) <= 1
+    for command in flight.station.commands[history.size - 1..] {
+      var next = history[history.size - 1]
+      next[command.page][command.slot] = next[command.page][command.slot] +% command.amount
+      history.push(next)
+    }
+  }
+
+  periods = flight.faults.excess
+  expect excess_ticks.all(tick => periods.any(period => period.first <= tick <= period.last))
+  if periods.is_empty() {
+    expect flight.wrong_results() == 0 and flight.wrong_checkpoints == 0
+  }
+}
