@@ -14,7 +14,7 @@ const recent_checkpoints = 4
 
 const boot_ticks = 10
 
-pub type Interval = Size where it >= 1
+pub type Interval = Int where it >= 1
 
 pub data Config {
   page_count: PageCount,

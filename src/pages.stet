@@ -5,7 +5,7 @@ pub const counters_per_page = 16
 pub const bits_per_page = counters_per_page * 32
 
 pub type Page = [u32; counters_per_page]
-pub type PageCount = Size where it >= 1
+pub type PageCount = Int where it >= 1
 pub type Slot = Int where 0 <= it < counters_per_page
 pub type Bit = Int where 0 <= it < bits_per_page
 pub type Checksum = [u8; 32]

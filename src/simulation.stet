@@ -12,6 +12,24 @@ import ./trust { Checkpoint }
 
 pub data Flip { tick: Size, computer: Id, page: Size, bit: Bit }
 
+pub Flip is Shown {
+  fn text(self) -> Text { "{@tick}:{crew.name(@computer)}:{@page}:{@bit}" }
+}
+
+pub Flip is FromText {
+  misfit = "must be TICK:COMPUTER:PAGE:BIT, with a computer from A to D and a bit from 0 to 511"
+
+  fn read(text: Str) -> Flip? {
+    [tick, name, page, bit] = text.split(':').list() else return none
+    Flip {
+      tick: try Size.of(try tick.to_int()),
+      computer: try crew.named(name),
+      page: try Size.of(try page.to_int()),
+      bit: try Bit.of(try bit.to_int()),
+    }
+  }
+}
+
 pub data Scenario {
   seed: u64,
   config: Config,
@@ -72,6 +90,8 @@ pub fn Simulation.run(edit self, ticks: Size) {
     for (id, event) in take @craft.tick(@now, edit @station) { @record(id, event) }
     @now += 1
   }
+
+  @record_unfinished_repair()
 }
 
 pub fn Simulation.wrong_results(self) -> Int {
@@ -132,5 +152,13 @@ fn Simulation.record(edit self, id: Id, event: Event) {
       recovery.rejoined = @now
       recovery.replayed = @craft.computers[id].memory.executed - sequence
     }
+  }
+}
+
+// A check that hasn't passed yet may have repaired some pages all the same.
+fn Simulation.record_unfinished_repair(edit self) {
+  edit recovery = @recoveries.last() else return
+  if @craft.computers[recovery.computer].phase is :checking(job) {
+    recovery.repaired = job.repaired
   }
 }

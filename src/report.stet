@@ -1,0 +1,92 @@
+// Puts a finished simulation into words.
+import unicode
+import ./computer { Computer }
+import ./crew
+import ./faults { Period }
+import ./simulation { Recovery, Simulation }
+
+pub fn text(flight: Simulation) -> Text {
+  "Restarts\n{restarts(flight)}\nExcess faults\n{excess_faults(flight)}\nTotals\n{totals(flight)}"
+}
+
+fn restarts(flight: Simulation) -> Text {
+  last = flight.recoveries.last() else return "  none\n"
+  var rows: List<List<Text>> = [
+    ["computer", "began", "rejoined", "checkpoint", "replayed", "repaired pages"],
+  ]
+  for recovery in flight.recoveries { rows.push(row(recovery)) }
+  var section = indented(unicode.format_table(rows, [:left, :right, :right, :right, :right, :left]))
+  if unfinished_work(flight.craft.computers[last.computer]) is some(work) {
+    section.add("  {crew.name(last.computer)} is still {work}, and later restarts wait for it.\n")
+  }
+
+  section
+}
+
+fn row(recovery: Recovery) -> List<Text> {
+  [
+    crew.name(recovery.computer),
+    "{recovery.began}",
+    or_dash(recovery.rejoined),
+    or_dash(recovery.checkpoint),
+    or_dash(recovery.rejoined.map(_ => recovery.replayed)),
+    if recovery.repaired.is_empty() { "-" } else { listed(recovery.repaired) },
+  ]
+}
+
+fn unfinished_work(machine: Computer) -> Text? {
+  match machine.phase {
+    :working => none
+    :booting(_) => "booting"
+    :choosing => "waiting for two peers to vouch for a checkpoint"
+    :checking(job) => {
+      missing =
+        job.questions().filter_map(question => machine.memory.tree.page_under(question.node))
+      if missing.is_empty() { return "checking its pages" }
+      "looking for a good copy of {if missing.size == 1 { "page" } else { "pages" }} {listed(missing)}"
+    }
+    :replaying => "replaying commands"
+  }
+}
+
+fn excess_faults(flight: Simulation) -> Text {
+  if flight.faults.excess.is_empty() { return "  none\n" }
+  flight.faults.excess.map(period => period_line(period, flight.now)).join("")
+}
+
+fn period_line(period: Period, end: Int) -> Text {
+  last = if period.last == end - 1 { "the end" } else { "{period.last}" }
+  names = period.computers.sorted().map(id => crew.name(id)).join(", ")
+  "  from tick {period.first} to {last}: {names} damaged\n"
+}
+
+fn totals(flight: Simulation) -> Text {
+  counts: List<(Str, Int)> = [
+    ("ticks", flight.now),
+    (
+      "ticks with excess faults",
+      flight.faults.excess.sum(period => period.last - period.first + 1),
+    ),
+    ("bits flipped", flight.bits_flipped),
+    ("pages repaired", flight.recoveries.sum(recovery => recovery.repaired.size)),
+    ("messages sent", flight.craft.messages_sent()),
+    ("messages dropped", flight.craft.messages_dropped()),
+    ("commands issued", flight.station.commands.size),
+    ("results accepted", flight.station.results.size),
+    ("longest wait for a result", flight.longest_wait),
+    ("wrong results accepted", flight.wrong_results()),
+    ("wrong checkpoints restored", flight.wrong_checkpoints),
+  ]
+
+  var rows = List<List<Text>>()
+  for (label, count) in counts { rows.push([label, "{count}"]) }
+  indented(unicode.format_table(rows, [:left, :right]))
+}
+
+fn or_dash(number: Int?) -> Text {
+  if number is some(n) { "{n}" } else { "-" }
+}
+
+fn listed(page_numbers: [Size]) -> Text { page_numbers.sorted().map(n => "{n}").join(", ") }
+
+fn indented(lines: Str) -> Text { lines.lines().map(line => "  {line}\n").join("") }

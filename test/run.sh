@@ -1,0 +1,17 @@
+#!/bin/sh
+# Runs the built program on a long flight and on a large memory.
+set -eu
+
+expect_line() {
+  grep -qE -- "$1" out || { echo "expected a line like '$1', but got:"; tail -n 20 out; exit 1; }
+}
+
+# The rotation is still going at the end: this is its 799th restart.
+"$PROGRAM" --ticks 200000 > out
+expect_line '^  C +199750 +199[0-9]{3} '
+expect_line '^  wrong results accepted +0$'
+
+# 16 MB for each computer, of which one page is fetched.
+"$PROGRAM" --ticks 490 --pages 262144 --flip-chance 0 --flip 10:A:123456:7 > out
+expect_line '^  A +250 .* 123456$'
+expect_line '^  pages repaired +1$'
