@@ -14,6 +14,9 @@ const recent_checkpoints = 4
 
 const boot_ticks = 10
 
+// How long a recovery waits for its third peer before it makes do with two.
+const patience_ticks = 100
+
 pub type Interval = Int where it >= 1
 
 pub data Config {
@@ -25,10 +28,21 @@ pub data Config {
 // A recovery goes through every phase after the first, in this order.
 pub type Phase =
   | working
-  | booting(until: Int)  // neither sends nor receives
-  | choosing             // waits for a checkpoint to trust
+  | booting(until: Int)           // neither sends nor receives
+  | choosing(patient_until: Int)  // waits for a checkpoint to trust
+  // Runs up to the checkpoint if it's behind, so that it fetches no page that's only out of date.
+  | reaching(Checkpoint)
   | checking(Repair)
   | replaying
+
+// The checkpoint that the pages are to be checked against.
+pub spec fn Phase.target(self) -> Checkpoint? {
+  match self {
+    :reaching(checkpoint) => checkpoint
+    :checking(job) => job.checkpoint
+    :working | :booting(_) | :choosing(_) | :replaying => none
+  }
+}
 
 pub type Event =
   | restarted
@@ -68,13 +82,9 @@ pub fn Computer.flip(edit self, page_number: Size, bit: Bit) { @memory.flip(page
 
 // Does one tick's work. Nothing else moves a computer from one phase to the next.
 pub fn Computer.step(edit self, now: Int) -> Event? {
-  // Pages are only checked against a checkpoint that was trusted when the check began.
-  claim if @phase is :checking(job) {
-    if old @phase is :checking(before) {
-      job.checkpoint == before.checkpoint
-    } else {
-      (old @vouchers).trusts(job.checkpoint)
-    }
+  // A recovery takes up only a checkpoint that's trusted, and then keeps to it.
+  claim if @phase.target() is some(checkpoint) {
+    (old @phase).target() == checkpoint or (old @vouchers).trusts(checkpoint)
   }
 
   // Replay begins only when the pages, hashed afresh, give that checkpoint's root.
@@ -98,8 +108,9 @@ pub fn Computer.step(edit self, now: Int) -> Event? {
       @execute_queue()
       @agree_on_checkpoint()
     }
-    :booting(until) => if now >= until { @phase = :choosing }
-    :choosing => @choose_checkpoint()
+    :booting(until) => if now >= until { @phase = :choosing(now + patience_ticks) }
+    :choosing(patient_until) => @choose_checkpoint(is_patient: now < patient_until)
+    :reaching(checkpoint) => @reach(checkpoint)
     :checking(_) => return @check_pages()
     :replaying => {
       @execute_queue()
@@ -122,18 +133,24 @@ fn Computer.restart(edit self, now: Int) {
   @issued = none
 }
 
-// Only a checkpoint that this computer has reached will do, or pages that are merely out of date
-// would be fetched. So one that has fallen behind catches up first, without voting.
-fn Computer.choose_checkpoint(edit self) {
-  proved require @phase is :choosing
+// Takes the newest checkpoint that it can. Going back further than it must would throw away its own
+// copy of a newer one, which the next computer to restart may need it to vouch for.
+fn Computer.choose_checkpoint(edit self, is_patient: Bool) {
+  proved require @phase is :choosing(_)
 
-  chosen = @vouchers.newest_trusted(each => {
-    @may_agree_on(each.sequence) and @checkpoint_at(each.sequence) is not none
-  })
-
-  checkpoint = chosen else return @execute_queue()
-  @memory.roll_back(checkpoint.sequence)
+  // Peers may have dropped the checkpoints from before this computer's last agreed one.
+  checkpoint = @vouchers.newest_trusted(each => each.sequence >= @agreed[@id]) else return
+  is_newest = @vouchers.has_heard_every_peer() and @agreed.all(each => each <= checkpoint.sequence)
+  if is_patient and not is_newest { return }
   @agreed[@id] = checkpoint.sequence
+  @phase = :reaching(checkpoint)
+}
+
+fn Computer.reach(edit self, checkpoint: Checkpoint) {
+  proved require @phase is :reaching(_)
+
+  if @checkpoint_at(checkpoint.sequence) is none { return @execute_queue() }
+  @memory.roll_back(checkpoint.sequence)
   @queue.clear()
   @results.clear()
   @phase = :checking(Repair.new(checkpoint))
@@ -167,14 +184,9 @@ fn Computer.checkpoint_at(self, sequence: Int) -> Checkpoint? {
   Checkpoint { sequence, root: try @memory.checksum_at(sequence, root_node) }
 }
 
-// Peers may have dropped the checkpoints before the last agreed one. And a checkpoint waits for the
-// ground to settle its commands, since a recovery replays only the later ones, and could otherwise
-// leave a command without the votes that it needs.
-fn Computer.may_agree_on(self, sequence: Int) -> Bool { @agreed[@id] <= sequence <= @settled }
-
 fn Computer.agree_on_checkpoint(edit self) {
   newer = @vouchers.newest_trusted(each => {
-    @may_agree_on(each.sequence) and @checkpoint_at(each.sequence) == each
+    each.sequence > @agreed[@id] and @checkpoint_at(each.sequence) == each
   })
 
   if newer is some(checkpoint) { @agreed[@id] = checkpoint.sequence }
@@ -271,9 +283,13 @@ pub fn Computer.letters(self, heartbeat: Size) -> List<Letter> {
 fn Computer.peer(self, n: Size) -> Id { (@id + 1 + n % (crew.size - 1)) % crew.size }
 
 // Includes everyone's last agreed checkpoint, so that there's one to recover to when the newer ones
-// all differ.
+// all differ. A checkpoint waits for the ground to settle its commands, since a recovery replays
+// only the later ones, and could otherwise leave a command without the votes that it needs.
 fn Computer.vouches_for(self) -> List<Checkpoint> {
   var sequences = @memory.recent_sequences(recent_checkpoints, @settled)
-  for sequence in @agreed { sequences.push_unique(sequence) }
+  for sequence in @agreed {
+    if sequence <= @settled { sequences.push_unique(sequence) }
+  }
+
   sequences.filter_map(sequence => @checkpoint_at(sequence))
 }

@@ -108,7 +108,7 @@ test "a recovery fetches the damaged pages, and replays what came after the chec
   bench.computers[0].flip(0, 10)
   bench.computers[0].flip(3, 10)
   bench.issue(4)
-  bench.run(102)
+  bench.run(103)
   expect bench.computers[0].phase is :checking(_)
 
   bench.issue(3)
@@ -125,7 +125,7 @@ test "with one peer to vouch, a recovery waits, and so does the next restart" {
   bench.silenced = [2, 3]
   bench.issue(5)
   bench.run(300)
-  expect bench.computers[0].phase is :choosing and bench.events == [(0, :restarted)]
+  expect bench.computers[0].phase is :choosing(_) and bench.events == [(0, :restarted)]
   expect bench.station.results.size == 5
 
   bench.silenced = []
@@ -149,9 +149,9 @@ test "a computer whose pages have passed doesn't vote until it has replayed" {
 test "a computer that has fallen behind catches up, and fetches no page that's only out of date" {
   var bench = Bench.new()
   bench.run(101)
-  bench.issue(400)
+  bench.issue(400)  // The others get through these while it boots.
   bench.run(90)
-  expect bench.passes().map(((_, repaired)) => repaired.size) == [0]
+  expect bench.passes() == [(400, [])]
   expect bench.computers[0].memory.executed == 400
 }
 
@@ -168,4 +168,31 @@ test "three computers that all disagree recover from their last good checkpoint"
   bench.run(300)
   expect bench.passes() == [(4, [0]), (44, [0]), (44, [0])]
   expect bench.station.results == List.filled_by(44, number => u32(number + 1))
+}
+
+// Computer 3 has diverged, so the only checkpoint that it shares with computer 1 is an old one.
+test "a recovery waits a while for its third peer, which may know a newer checkpoint" {
+  var bench = Bench.new()
+  bench.issue(4)
+  bench.run(10)
+  bench.computers[3].flip(0, 10)
+  bench.issue(40)
+  bench.run(90)
+  bench.silenced = [2]
+  bench.run(80)
+  expect bench.computers[0].phase is :choosing(_)
+
+  bench.silenced = []
+  bench.run(10)
+  expect bench.passes() == [(44, [])]
+}
+
+test "a silent peer doesn't keep a computer from recovering" {
+  var bench = Bench.new()
+  bench.issue(4)
+  bench.run(100)
+  bench.silenced = [2]
+  bench.computers[0].flip(1, 10)
+  bench.run(150)
+  expect bench.passes() == [(4, [1])] and not bench.computers[0].is_recovering()
 }

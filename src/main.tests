@@ -14,15 +14,15 @@ test "the report lists restarts, repaired pages and excess faults" with scenario
 const two_damaged = """
   Restarts
     computer  began  rejoined  checkpoint  replayed  repaired pages
-    A           250       322          48        33  7
+    A           250       330          48        33  7
     B           500       587         112        32  2, 30
 
   Excess faults
-    from tick 120 to 321: A, B damaged
+    from tick 120 to 329: A, B damaged
 
   Totals
     ticks                        700
-    ticks with excess faults     202
+    ticks with excess faults     210
     bits flipped                   3
     pages repaired                 3
     messages sent               3476

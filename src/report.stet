@@ -38,7 +38,8 @@ fn unfinished_work(machine: Computer) -> Text? {
   match machine.phase {
     :working => none
     :booting(_) => "booting"
-    :choosing => "waiting for two peers to vouch for a checkpoint"
+    :choosing(_) => "waiting for two peers to vouch for a checkpoint"
+    :reaching(checkpoint) => "catching up to checkpoint {checkpoint.sequence}"
     :checking(job) => {
       missing =
         job.questions().filter_map(question => machine.memory.tree.page_under(question.node))

@@ -25,6 +25,14 @@ pub fn Vouchers.hear(edit self, peer: Id, checkpoints: [Checkpoint]) {
   @by_peer[peer] = copy checkpoints
 }
 
+pub fn Vouchers.has_heard_every_peer(self) -> Bool {
+  for peer, list in @by_peer {
+    if peer != @me and list.is_empty() { return false }
+  }
+
+  true
+}
+
 spec fn Vouchers.is_vouched_by(self, peer: Id, checkpoint: Checkpoint) -> Bool {
   peer != @me and @by_peer[peer].has(checkpoint)
 }

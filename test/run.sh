@@ -15,3 +15,10 @@ expect_line '^  wrong results accepted +0$'
 "$PROGRAM" --ticks 490 --pages 262144 --flip-chance 0 --flip 10:A:123456:7 > out
 expect_line '^  A +250 .* 123456$'
 expect_line '^  pages repaired +1$'
+
+# Heavy damage and loss. With these seeds the rotation once stopped for good, after a recovery had
+# gone back to an older checkpoint than it needed to.
+for seed in 8 11 21 120; do
+  "$PROGRAM" --ticks 20000 --seed "$seed" --flip-chance 0.005 --drop-chance 0.5 > out
+  expect_line '^  [A-D] +1[89][0-9]{3} +1[89][0-9]{3} '
+done
