@@ -78,6 +78,8 @@ pub fn Computer.new(id: Id, config: Config) -> Computer {
 
 pub fn Computer.is_recovering(self) -> Bool { @phase is not :working }
 
+pub fn Computer.recoveries(self) -> Int { @rotation.finished[@id] }
+
 pub fn Computer.flip(edit self, page_number: Size, bit: Bit) { @memory.flip(page_number, bit) }
 
 // Does one tick's work. Nothing else moves a computer from one phase to the next.
@@ -263,7 +265,7 @@ pub fn Computer.letters(self, heartbeat: Size) -> List<Letter> {
 
   if @phase is :booting(_) { return [] }
   status = Status {
-    recoveries: @rotation.finished[@id],
+    recoveries: @recoveries(),
     agreed: @agreed[@id],
     vouches_for: if @is_recovering() { [] } else { @vouches_for() },
   }

@@ -15,6 +15,28 @@ pub type Satellite {
   downlink: Link<Downlink>,
   uplink: Link<Uplink>,
 }
+  claim @computers.size == crew.size
+  claim every id, each in @computers { each.id == id }
+
+  // No two computers are ever recovering at once, whichever letters are lost or late.
+  claim every a in @computers {
+    every b in @computers { a.id == b.id or a.phase is :working or b.phase is :working }
+  }
+
+  // That's because nobody believes, or is about to be told, that a peer is further on than it is.
+  claim every a in @computers {
+    every b in @computers { a.rotation.finished[b.id] <= b.recoveries() }
+  }
+
+  claim every packet in @bus.in_flight { is_truthful(packet.message, @computers) }
+
+spec fn is_truthful(letter: Letter, computers: [Computer]) -> Bool {
+  if letter.message is :status(status) {
+    letter.from < computers.size and status.recoveries <= computers[letter.from].recoveries()
+  } else {
+    true
+  }
+}
 
 pub fn Satellite.new(config: Config, drop_chance: Chance, seed: u64) -> Satellite {
   Satellite {
@@ -51,6 +73,8 @@ pub fn Satellite.tick(edit self, now: Size, edit station: Ground) -> List<(Id, E
 }
 
 fn Satellite.deliver(edit self, now: Size, letter: Letter) {
+  proved require is_truthful(letter, @computers)
+
   if @computers[letter.to].receive(letter) is some(reply) { @bus.send(now, reply) }
 }
 
