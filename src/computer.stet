@@ -96,6 +96,7 @@ pub fn Computer.step(edit self, now: Int) -> Event? {
 
   // A recovery ends only by replaying all that the ground has announced since the restart.
   claim if @phase is :booting(_) and old @phase is :working { @issued is none }
+  claim if old @phase is not :working { @issued == old @issued }
   claim if @phase is :working and old @phase is not :working {
     old @phase is :replaying and @issued is some(count) and @memory.executed >= count
   }
@@ -200,6 +201,11 @@ fn Computer.agree_on_checkpoint(edit self) {
 
 pub fn Computer.receive_uplink(edit self, uplink: Uplink) {
   claim identical(@phase, old @phase)
+
+  // No announced command is forgotten, even if uplinks arrive out of order.
+  claim if @phase is not :booting(_) {
+    @issued is some(count) and count >= uplink.issued and count >= (old @issued else 0)
+  }
 
   if @phase is :booting(_) { return }
   @issued = max(@issued else 0, uplink.issued)

@@ -1,4 +1,6 @@
+import random
 import ./ground { Ground }
+import ./messages { Message }
 
 const small = Config { page_count: 4, checkpoint_every: 4, restart_every: 100 }
 
@@ -195,4 +197,57 @@ test "a silent peer doesn't keep a computer from recovering" {
   bench.computers[0].flip(1, 10)
   bench.run(150)
   expect bench.passes() == [(4, [1])] and not bench.computers[0].is_recovering()
+}
+
+// A false message that's near enough to the truth to be taken seriously.
+fn lie(edit rng: random.Rng) -> Message {
+  sequence = 4 * rng.below(12)
+  page: pages.Page = [u32(rng.below(3)); 16]
+  root = pages.checksum(page)
+  match rng.below(4) {
+    0 => :question(repair.Question { sequence, node: rng.between(-1, 9) })
+    1 => :answer(:page(rng.between(-1, 9), page))
+    2 => :answer(:children(rng.between(-1, 9), root, root))
+    else => {
+      false_checkpoint = Checkpoint { sequence, root }
+      :status(Status {
+        recoveries: rng.below(99),
+        agreed: sequence,
+        vouches_for: [false_checkpoint, false_checkpoint],
+      })
+    }
+  }
+}
+
+// The liar's own letters are lost, and each peer is told something else in their place. It also
+// gets its wrong vote in first.
+test "a computer that lies to everyone doesn't mislead the other three" (seed: u64, liar: Id) {
+  var bench = Bench.new(), rng = random.new(seed)
+  bench.silenced = [liar]
+  honest = [0, 1, 2, 3].filter(id => id != liar)
+  bench.computers[honest[0]].flip(2, 100)
+  for now in 0..1200 {
+    if now % 20 == 0 {
+      bench.issue(1)
+      _ = bench.station.receive(Downlink {
+        from: liar,
+        next_command: 0,
+        first_vote: now / 20,
+        votes: [666],
+      })
+    }
+
+    for to in honest {
+      _ = bench.computers[to].receive(Letter { from: liar, to, message: lie(edit rng) })
+    }
+
+    bench.run(1)
+    expect honest.count(id => bench.computers[id].is_recovering()) <= 1
+  }
+
+  expect bench.station.results == List.filled_by(60, number => u32(number + 1))
+  for id in honest {
+    expect bench.computers[id].recoveries() >= 2
+    expect bench.computers[id].memory.pages[1..] == pages.at_launch(4)[1..]
+  }
 }
