@@ -18,3 +18,24 @@
 4. Only damaged pages are fetched, and a bad copy from a peer never replaces a page.
 5. One faulty computer never gets a wrong result accepted, or stops the others from working.
 6. The report hides no period of excess faults, and the same options always give the same report.
+
+## Other rules
+- A command adds to one of a page's sixteen 32-bit counters. Its result is the counter's new value.
+- The ground accepts results in order, each once two computers have voted for it.
+- Bits flip only in the working pages, and so in any checkpoint that still shares the page. The
+  checksums, the saved old pages, the protocol's own state and the messages aren't corrupted.
+- A computer doesn't look for damage between restarts. One that finds itself disagreeing with its
+  peers carries on, and is outvoted until its turn.
+- Restart number n, from 1, is due at tick n × `--restart-every`. A late one begins as soon as its
+  computer hears that those before it have finished, so after a delay they come back to back.
+- Computers talk every 4 ticks, a message takes 1 to 5 ticks, and booting takes 10. A message holds
+  at most 64 commands or votes.
+- A checkpoint is vouched for only once the ground has accepted the results before it.
+- A recovery takes the newest trusted checkpoint. It waits up to 100 ticks to hear from all three
+  peers, and for the newest that any has agreed on to be trusted, before it makes do with another.
+- A computer counts as damaged from a flip until its pages next match a right checkpoint, even if a
+  second flip happens to undo the first.
+- "Pages repaired" counts pages fetched from peers. Damage that the rollback to the checkpoint
+  happens to undo isn't counted.
+- During excess faults, two computers with the same damage can get a wrong result accepted or a
+  wrong checkpoint restored. The report counts both.
