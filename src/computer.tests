@@ -3,6 +3,7 @@ import ./ground { Ground }
 import ./messages { Message }
 
 const small = Config { page_count: 4, checkpoint_every: 4, restart_every: 100 }
+const add_one = Command { page: 0, slot: 0, amount: 1 }
 
 // Four computers and the ground, with a heartbeat at every tick and each message delivered at once.
 type Bench {
@@ -20,7 +21,7 @@ fn Bench.new() -> Bench {
 
 // Each command adds 1 to the first counter of page 0.
 fn Bench.issue(edit self, count: Int) {
-  for _ in 0..count { @station.issue(Command { page: 0, slot: 0, amount: 1 }) }
+  for _ in 0..count { @station.issue(add_one) }
 }
 
 fn Bench.run(edit self, ticks: Int) {
@@ -197,6 +198,73 @@ test "a silent peer doesn't keep a computer from recovering" {
   bench.computers[0].flip(1, 10)
   bench.run(150)
   expect bench.passes() == [(4, [1])] and not bench.computers[0].is_recovering()
+}
+
+// An undamaged memory that holds checkpoint `sequence`.
+fn flawless(sequence: Int) -> Memory {
+  var held = Memory.new(small.page_count)
+  for _ in 0..sequence { _ = held.execute(add_one) }
+  held.take_snapshot()
+  held
+}
+
+fn right_checkpoint(sequence: Int) -> Checkpoint {
+  Checkpoint { sequence, root: flawless(sequence).tree.root() }
+}
+
+// Sends every command that's been issued.
+fn Computer.send_commands(edit self, issued: Size, settled: Int = 0) {
+  commands = List.filled(issued, add_one)
+  @receive_uplink(Uplink { to: @id, first_command: 0, commands, issued, settled })
+}
+
+fn Computer.send_status(edit self, from: Id, sequences: [Int], recoveries: Int = 0) {
+  status = Status { recoveries, agreed: 0, vouches_for: sequences.map(n => right_checkpoint(n)) }
+  _ = @receive(Letter { from, to: @id, message: :status(status) })
+}
+
+// Takes computer 0 through its first restart, up to where it waits for a checkpoint.
+fn Computer.reboot(edit self) {
+  _ = @step(100)
+  _ = @step(110)
+}
+
+// The ground's news is late, so no result is dropped for being settled. Those from before the
+// restart come from a damaged page.
+test "the votes after rejoining are the replay's, and none from before the restart" {
+  var alone = Computer.new(0, small)
+  alone.flip(0, 10)
+  alone.send_commands(6)
+  _ = alone.step(0)
+  expect alone.downlink()?.votes == [1025, 1026, 1027, 1028, 1029, 1030]
+
+  alone.reboot()
+  for peer in 1..4 { alone.send_status(peer, [4]) }
+  for now in 111..120 {
+    _ = alone.step(now)
+    :checking(job) = alone.phase else continue
+    for given in job.questions().filter_map(question => repair.answer(flawless(4), question)) {
+      _ = alone.receive(Letter { from: 1, to: 0, message: :answer(given) })
+    }
+  }
+
+  alone.send_commands(6)
+  expect alone.step(120) == :rejoined
+  expect alone.downlink() == Downlink { from: 0, next_command: 6, first_vote: 4, votes: [5, 6] }
+}
+
+test "a status from before a peer's last recovery vouches for nothing" {
+  var alone = Computer.new(0, small)
+  alone.reboot()
+  alone.send_status(1, [], recoveries: 1)
+  alone.send_status(1, [0], recoveries: 0)  // This one was delayed.
+  alone.send_status(2, [0])
+  _ = alone.step(300)
+  expect alone.phase is :choosing(_)
+
+  alone.send_status(1, [0], recoveries: 1)
+  _ = alone.step(301)
+  expect alone.phase == :reaching(right_checkpoint(0))
 }
 
 // A false message that's near enough to the truth to be taken seriously.

@@ -40,6 +40,21 @@ test "the same damage in several computers can win, and is counted" {
   expect flight.faults.excess == [Period { first: 0, last: 189, computers: [1, 2, 3, 0] }]
 }
 
+// Every page's first counter is off by one in B, C and D, which outvote A from the start.
+test "every wrong checkpoint and every wrong result is counted" {
+  var flips = List<Flip>()
+  for id in 1..4 {
+    for page in 0..4 { flips.push(flip(0, id, page, 0)) }
+  }
+
+  flight = flown(quiet_but_for(flips), 590)
+  expect flight.recoveries.size == 5 and flight.wrong_checkpoints == 5
+
+  settled = flight.station.commands[..flight.station.results.size]
+  on_damaged_counters = settled.count(command => command.slot == 0)
+  expect on_damaged_counters > 1 and flight.wrong_results() == on_damaged_counters
+}
+
 test "a page with no good copy stops the rotation" {
   flight = flown(quiet_but_for(List.filled_by(4, id => flip(0, id, 0, id))), 900)
   expect flight.recoveries == [Recovery { computer: 0, began: 100 }]
