@@ -60,6 +60,17 @@ test "a page with no good copy stops the rotation" {
   expect flight.recoveries == [Recovery { computer: 0, began: 100 }]
 }
 
+// Nothing restarts and only one command is issued, so what differs from launch is mostly radiation.
+test "random flips reach every counter of every computer, as often as they should" {
+  config = Config { page_count: 2, checkpoint_every: 8, restart_every: 9000 }
+  flight =
+    flown(Scenario { ..quiet_but_for([]), config, command_every: 9000, flip_chance: 0.25 }, 2000)
+  expect 1850 < flight.bits_flipped < 2150
+  for each in flight.craft.computers {
+    for number, page in each.memory.pages { expect not page.has(u32(number)) }
+  }
+}
+
 type Level = Int where 0 <= it <= 5
 
 // The model is a whole copy of the right pages after each command.

@@ -22,3 +22,11 @@ for seed in 8 11 21 120; do
   "$PROGRAM" --ticks 20000 --seed "$seed" --flip-chance 0.005 --drop-chance 0.5 > out
   expect_line '^  [A-D] +1[89][0-9]{3} +1[89][0-9]{3} '
 done
+
+# A report that can't be written is an error.
+if [ -w /dev/full ]; then
+  status=0
+  "$PROGRAM" > /dev/full 2> out || status=$?
+  [ "$status" = 3 ] || { echo "expected exit code 3 on a full disk, but got $status"; exit 1; }
+  expect_line '^turns: output was lost: '
+fi
