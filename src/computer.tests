@@ -218,8 +218,14 @@ fn Computer.send_commands(edit self, issued: Size, settled: Int = 0) {
   @receive_uplink(Uplink { to: @id, first_command: 0, commands, issued, settled })
 }
 
-fn Computer.send_status(edit self, from: Id, sequences: [Int], recoveries: Int = 0) {
-  status = Status { recoveries, agreed: 0, vouches_for: sequences.map(n => right_checkpoint(n)) }
+fn Computer.send_status(
+  edit self,
+  from: Id,
+  sequences: [Int],
+  recoveries: Int = 0,
+  agreed: Int = 0,
+) {
+  status = Status { recoveries, agreed, vouches_for: sequences.map(n => right_checkpoint(n)) }
   _ = @receive(Letter { from, to: @id, message: :status(status) })
 }
 
@@ -265,6 +271,81 @@ test "a status from before a peer's last recovery vouches for nothing" {
   alone.send_status(1, [0], recoveries: 1)
   _ = alone.step(301)
   expect alone.phase == :reaching(right_checkpoint(0))
+}
+
+test "a peer that stops vouching for a checkpoint no longer counts for it" {
+  var alone = Computer.new(0, small)
+  alone.reboot()
+  alone.send_status(1, [0])
+  alone.send_status(1, [])
+  alone.send_status(2, [0])
+  _ = alone.step(300)
+  expect alone.phase is :choosing(_)
+}
+
+test "a recovery waits 100 ticks for the newest agreed checkpoint, and then takes an older one" {
+  var alone = Computer.new(0, small)
+  alone.reboot()
+  alone.send_status(1, [4])
+  alone.send_status(2, [4])
+  alone.send_status(3, [8], agreed: 8)
+  alone.send_status(3, [8], agreed: 4)  // This one was delayed.
+  _ = alone.step(209)
+  expect alone.phase is :choosing(_)
+
+  // Its peers are told to keep that one from then on.
+  _ = alone.step(210)
+  expect alone.phase == :reaching(right_checkpoint(4))
+  expect alone.letters(0)[0].message
+    == :status(Status { recoveries: 0, agreed: 4, vouches_for: [] })
+}
+
+test "a recovery never goes back past the computer's own last agreed checkpoint" {
+  var alone = Computer.new(0, small)
+  alone.send_commands(8)
+  for peer in 1..4 { alone.send_status(peer, [8]) }
+  _ = alone.step(0)
+  alone.reboot()
+  for peer in 1..4 { alone.send_status(peer, [4]) }
+  _ = alone.step(300)
+  expect alone.phase is :choosing(_)
+}
+
+test "a checkpoint is vouched for only once its results are settled, even if it's agreed" {
+  var alone = Computer.new(0, small)
+  alone.send_commands(8, settled: 7)
+  for peer in 1..4 { alone.send_status(peer, [8]) }
+  _ = alone.step(0)
+  expect alone.agreed[0] == 8 and alone.vouches_for() == [right_checkpoint(0), right_checkpoint(4)]
+
+  alone.send_commands(8, settled: 8)
+  alone.send_commands(8, settled: 7)  // This one was delayed.
+  expect alone.vouches_for() == [0, 4, 8].map(sequence => right_checkpoint(sequence))
+}
+
+test "what the ground said before a restart, or while it booted, doesn't end a recovery" {
+  var alone = Computer.new(0, small)
+  alone.send_commands(0)
+  _ = alone.step(100)
+  alone.send_commands(0)
+  _ = alone.step(110)
+  for peer in 1..4 { alone.send_status(peer, [0]) }
+  for now in 111..120 { _ = alone.step(now) }
+  expect alone.phase is :replaying
+}
+
+test "a letter in a computer's own name is ignored" {
+  var alone = Computer.new(0, small)
+  alone.send_status(0, [8], agreed: 8)
+  expect alone.agreed == [0; 4]
+}
+
+test "a message holds at most 64 votes, the oldest first" {
+  var alone = Computer.new(0, small)
+  alone.send_commands(100, settled: 10)
+  _ = alone.step(0)
+  votes = List.filled_by(64, offset => u32(11 + offset))
+  expect alone.downlink() == Downlink { from: 0, next_command: 100, first_vote: 10, votes }
 }
 
 // A false message that's near enough to the truth to be taken seriously.

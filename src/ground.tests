@@ -16,7 +16,7 @@ test "a result needs two computers, and a wrong vote is outvoted" {
   expect station.vote(1, 0, [5]) == 0
   expect station.vote(2, 0, [5]) == 1
   expect station.vote(3, 0, [666]) == 1
-  expect station.results == [5]
+  expect station.results == [5] and station.ballots.is_empty()
 }
 
 test "results are accepted in order, and a repaired computer may change its vote" {

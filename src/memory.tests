@@ -49,6 +49,26 @@ test "a flip is silent until the pages are hashed again" {
   expect memory.tree.root() == clean
 }
 
+test "a rollback keeps no checkpoint or saved page from before the check" {
+  var memory = Memory.new(2)
+  command = Command { page: 0, slot: 0, amount: 1 }
+  _ = memory.execute(command)
+  memory.take_snapshot()
+  good = memory.pages[0]
+  memory.flip(0, 9)
+  _ = memory.execute(command)  // This saves the damaged page.
+
+  memory.roll_back(1)
+  memory.restore(0, good)
+  expect memory.page_at(1, 0) == good and memory.page_at(0, 0) is none
+}
+
+test "the newest checkpoint is never forgotten" {
+  var memory = Memory.new(2)
+  memory.forget_before(Int.max_value())
+  expect memory.checksum_at(0, root_node) == memory.tree.root()
+}
+
 test "there's no answer for a node, a page or a checkpoint that doesn't exist" {
   memory = Memory.new(4)
   expect memory.checksum_at(0, each(-1, 0, 8)) is none

@@ -57,6 +57,32 @@ test "a peer's damaged page or tree is refused" {
   expect repair.repaired == [3]
 }
 
+// A page and a pair of checksums are both 64 bytes, and are hashed alike. So a liar can pass either
+// off as the other, and it has the wanted checksum.
+test "a page isn't taken for a node's children, nor they for a page" {
+  peer = Memory.new(2)
+  var own = Memory.new(2), repair = repair_of(2)
+  own.flip(1, 0)
+  expect not repair.check(edit own)
+
+  both = concat([peer.tree.at(2), peer.tree.at(3)])
+  var forged: Page = [0; 16]
+  for slot in 0..16 {
+    forged[slot] = both.be32(4 * slot) else panic("it has 64 bytes")
+  }
+
+  expect pages.checksum(forged) == peer.tree.root()
+  repair.accept(edit own, :page(root_node, forged))
+  expect repair.questions() == [Question { sequence: 0, node: root_node }]
+
+  _ = ask(edit repair, edit own, peer)
+  var half: Checksum = [0; 32]  // Each counter of page 1 is 1.
+  for at in 3..32 by 4 { half[at] = 1 }
+  expect tree.join(half, half) == peer.tree.at(3)
+  repair.accept(edit own, :children(3, half, half))
+  expect repair.questions() == [Question { sequence: 0, node: 3 }] and repair.repaired.is_empty()
+}
+
 test "made-up answers change nothing" (answers: List<Answer>) {
   var own = Memory.new(2), repair = repair_of(2)
   own.flip(0, 40)
