@@ -13,6 +13,10 @@ pub data Downlink {
   votes: List<u32>,
 }
 
+pub spec fn Downlink.vote_on(self, number: Int) -> u32? {
+  if 0 <= number - @first_vote < @votes.size { @votes[number - @first_vote] } else { none }
+}
+
 // The ground's reply.
 pub data Uplink {
   to: Id,
@@ -22,12 +26,52 @@ pub data Uplink {
   settled: Int,  // how many of them have an accepted result
 }
 
+// Whether each command that it carries is the one that has that number.
+pub spec fn Uplink.quotes(self, commands: [Command]) -> Bool {
+  every offset, command in @commands {
+    0 <= @first_command + offset < commands.size and commands[@first_command + offset] == command
+  }
+}
+
 type Ballot = [u32?; crew.size]
 
 pub type Ground {
   pub readonly commands: List<Command> = [],
   pub readonly results: List<u32> = [],
   ballots: Map<Int, Ballot> = Map(),  // each computer's latest vote on each unsettled command
+  pub readonly heard: ProofOnly<List<Downlink>> = proof_only([]),  // every message so far
+}
+  claim @results.size <= @commands.size
+
+  // Two different computers sent each accepted result, as their vote on that very command.
+  claim every number, value in @results { is_seconded(@heard, number, value) }
+
+  // A vote is filed under its own computer and command.
+  claim every number, ballot in @ballots {
+    number < @commands.size and is_filed_truly(@heard, number, ballot)
+  }
+
+  // An accepted result is final, and a command keeps its number.
+  claim every method {
+    (old @results).is_prefix_of(@results) and (old @commands).is_prefix_of(@commands)
+  }
+
+pub spec fn has_voted(heard: [Downlink], id: Int, number: Int, value: u32) -> Bool {
+  any message in heard { message.from == id and message.vote_on(number) == value }
+}
+
+pub spec fn is_seconded(heard: [Downlink], number: Int, value: u32) -> Bool {
+  any one in 0..4 {
+    any other in 0..one {
+      has_voted(heard, one, number, value) and has_voted(heard, other, number, value)
+    }
+  }
+}
+
+spec fn is_filed_truly(heard: [Downlink], number: Int, ballot: Ballot) -> Bool {
+  every id, vote in ballot {
+    if vote is some(value) { has_voted(heard, id, number, value) }
+  }
 }
 
 pub fn Ground.new() -> Ground { Ground {} }
@@ -55,15 +99,57 @@ fn winner(ballot: Ballot) -> u32? {
   none
 }
 
+spec fn Ground.vote_of(self, id: Id, number: Int) -> u32? { (try @ballots.get(number))[id] }
+
 pub fn Ground.receive(edit self, message: Downlink) -> Uplink {
+  claim @heard == old @heard + [message] and @commands == old @commands
+
+  // No vote on an open command is lost, and the next result is held up only for want of a second.
+  claim every number in @results.size..@commands.size {
+    every id in 0..4 {
+      @vote_of(id, number)
+        == if id == message.from and message.vote_on(number) is some(vote) {
+          vote
+        } else {
+          (old self).vote_of(id, number)
+        }
+    }
+  }
+
+  claim every one in 0..4 {
+    every other in 0..one {
+      @vote_of(one, @results.size) is none
+        or @vote_of(one, @results.size) != @vote_of(other, @results.size)
+    }
+  }
+
+  // The reply tells the truth.
+  claim result.to == message.from and result.quotes(@commands)
+  claim result.issued == @commands.size and result.settled == @results.size
+
+  @heard = proof_only(@heard + [message])
   for offset, vote in message.votes {
+    invariant every each in @results.size..@commands.size {
+      every id in 0..4 {
+        @vote_of(id, each)
+          == if id == message.from and 0 <= each - message.first_vote < offset {
+            message.vote_on(each)
+          } else {
+            (old self).vote_of(id, each)
+          }
+      }
+    }
+
     number = message.first_vote.checked_add(offset) else break
     if @results.size <= number < @commands.size {
       @ballots.get_or_insert(number, [none; crew.size])[message.from] = vote
     }
   }
 
+  spec filed = @ballots
   while @ballots.get(@results.size) is some(ballot) and winner(ballot) is some(value) {
+    invariant every each in @results.size..@commands.size { @ballots.get(each) == filed.get(each) }
+
     _ = @ballots.swap_remove(@results.size)
     @results.push(value)
   }
