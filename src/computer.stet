@@ -6,7 +6,7 @@ import ./messages { Letter, Status }
 import ./pages { Bit, Command, PageCount }
 import ./repair { Repair }
 import ./rotation { Rotation }
-import ./tree { Tree, root_node }
+import ./tree { root_node }
 import ./trust { Checkpoint, Vouchers }
 
 // Peers are seldom at the same command, so each vouches for its last few checkpoints.
@@ -91,7 +91,7 @@ pub fn Computer.step(edit self, now: Int) -> Event? {
 
   // Replay begins only when the pages, hashed afresh, give that checkpoint's root.
   claim if @phase is :replaying and old @phase is not :replaying {
-    old @phase is :checking(job) and Tree.of(@memory.pages).root() == job.checkpoint.root
+    old @phase is :checking(job) and tree.root_of(@memory.pages) == job.checkpoint.root
   }
 
   // A recovery ends only by replaying all that the ground has announced since the restart.

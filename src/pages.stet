@@ -25,9 +25,28 @@ pub fn apply(edit page: Page, command: Command) -> u32 {
 
 pub fn flip(edit page: Page, bit: Bit) { page[bit / 32] ^= u32(1) << (bit % 32) }
 
+spec fn bytes_of(counters: [u32]) -> [u8] {
+  claim result.size == 4 * counters.size
+
+  last = counters.last() else return []
+  bytes_of(counters[..counters.size - 1]) + last.be_bytes()[..]
+}
+
 pub fn checksum(page: Page) -> Checksum {
+  claim never panics
+  claim terminates
+  claim result[..] == sha256.sha256_of(bytes_of(page))
+
   var hash = sha256.Sha256.new()
-  for counter in page { hash.add(counter.be_bytes()) }
+  for slot, counter in page {
+    invariant hash.has_input(bytes_of(page[..slot]))
+
+    spec before = hash
+    hash.add(counter.be_bytes())
+    proof hash.add_appends_input(before, bytes_of(page[..slot]), counter.be_bytes())
+  }
+
+  proof hash.digest_matches_spec(bytes_of(page))
   hash.digest()
 }
 

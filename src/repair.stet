@@ -2,7 +2,7 @@
 // Each answer has to match a checksum that leads back to the trusted root, so any peer may give it.
 import ./memory { Memory }
 import ./pages { Checksum, Page }
-import ./tree { Tree, root_node }
+import ./tree { root_node }
 import ./trust { Checkpoint }
 
 // Asks what's under a node of a checkpoint's tree.
@@ -69,7 +69,7 @@ pub fn Repair.accept(edit self, edit own: Memory, given: Answer) {
 // it starts a walk. So a bit that flips during one walk is caught by the next.
 pub fn Repair.check(edit self, edit own: Memory) -> Bool {
   claim @checkpoint == old @checkpoint
-  claim if result { Tree.of(own.pages).root() == @checkpoint.root }
+  claim if result { tree.root_of(own.pages) == @checkpoint.root }
 
   if not @wanted.is_empty() { return false }
   own.rehash()

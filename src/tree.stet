@@ -6,17 +6,59 @@ import ./pages { Checksum, Page }
 pub const root_node = 1
 
 pub type Tree { nodes: List<Checksum> }  // Node 0 isn't used.
+  claim @nodes.size >= 2 and @nodes.size % 2 == 0
+
+  // Each node is the checksum of its two children.
+  claim every node in root_node..@nodes.size / 2 { is_joined(@nodes, node) }
+
+spec fn is_joined(nodes: [Checksum], node: Int) -> Bool {
+  0 <= 2 * node < nodes.size - 1 and nodes[node] == join(nodes[2 * node], nodes[2 * node + 1])
+}
+
+// What a node's checksum has to be, for these pages.
+pub spec fn checksum_of(contents: [Page], node: Int) -> Checksum {
+  decreases 2 * contents.size - node
+
+  if not (root_node <= node < 2 * contents.size) { return [0; 32] }
+  if node >= contents.size { return pages.checksum(contents[node - contents.size]) }
+  join(checksum_of(contents, 2 * node), checksum_of(contents, 2 * node + 1))
+}
+
+pub spec fn root_of(contents: [Page]) -> Checksum { checksum_of(contents, root_node) }
+
+pub spec fn Tree.page_count(self) -> Int { @nodes.size / 2 }
+
+// Whether there's one leaf for each of these pages, with that page's checksum.
+pub spec fn Tree.covers(self, contents: [Page]) -> Bool {
+  contents.size == @page_count()
+    and every number, page in contents { @nodes[contents.size + number] == pages.checksum(page) }
+}
 
 // The checksum of a node that has these children.
 pub fn join(left: Checksum, right: Checksum) -> Checksum {
+  claim never panics
+  claim terminates
+  claim result[..] == sha256.sha256_of(left[..] + right[..])
+
   var hash = sha256.Sha256.new()
+  spec empty = hash
   hash.add(left)
+  spec half = hash
   hash.add(right)
+  proof {
+    half.add_appends_input(empty, [], left)
+    hash.add_appends_input(half, left, right)
+    hash.digest_matches_spec(left[..] + right[..])
+  }
+
   hash.digest()
 }
 
 pub fn Tree.of(contents: [Page]) -> Tree {
   require contents.size >= 1
+  claim result.covers(contents) and result.root() == root_of(contents) by {
+    result.matches(contents, root_node)
+  }
 
   var nodes = List.filled(contents.size, [u8(0); 32])
   for page in contents { nodes.push(pages.checksum(page)) }
@@ -40,12 +82,72 @@ pub fn Tree.page_under(self, node: Int) -> Size? { Size.of(node - @nodes.size / 
 
 // Records one page's new contents. It reads no other page, so damage elsewhere stays silent.
 pub fn Tree.update(edit self, page_number: Size, page: Page) {
+  claim @nodes.size == old @nodes.size
+  claim every number in 0..@page_count() {
+    @nodes[@page_count() + number]
+      == if number == page_number {
+        pages.checksum(page)
+      } else {
+        (old @nodes)[@page_count() + number]
+      }
+  }
+
   var node = @leaf_of(page_number)
   @nodes[node] = pages.checksum(page)
+  spec written = @nodes
   while node > root_node {
+    invariant root_node <= node < @nodes.size and @nodes.size == written.size
+    invariant every leaf in @nodes.size / 2..@nodes.size { @nodes[leaf] == written[leaf] }
+    invariant every other in root_node..@nodes.size / 2 {
+      other == node / 2 or is_joined(@nodes, other)
+    }
+
     node /= 2
     @nodes[node] = join(@nodes[2 * node], @nodes[2 * node + 1])
   }
+}
+
+// A tree that has the right leaves has the right checksum at every node.
+pub proof fn Tree.matches(self, contents: [Page], node: Int) {
+  require @covers(contents), root_node <= node < 2 * contents.size
+  decreases 2 * contents.size - node
+  claim @nodes[node] == checksum_of(contents, node)
+
+  if node < contents.size {
+    @matches(contents, 2 * node)
+    @matches(contents, 2 * node + 1)
+  }
+}
+
+// Whether SHA-256 has been broken: at some node, these two trees hash different things alike.
+pub spec fn collide(a: [Page], b: [Page]) -> Bool {
+  any node in root_node..2 * a.size {
+    checksum_of(a, node) == checksum_of(b, node) and not hash_the_same(a, b, node)
+  }
+}
+
+spec fn hash_the_same(a: [Page], b: [Page], node: Int) -> Bool {
+  if node >= a.size { return a.get(node - a.size) == b.get(node - a.size) }
+  checksum_of(a, 2 * node) == checksum_of(b, 2 * node)
+    and checksum_of(a, 2 * node + 1) == checksum_of(b, 2 * node + 1)
+}
+
+// The root covers every page: two memories that have the same root have the same pages.
+pub proof fn root_covers_every_page(a: [Page], b: [Page]) {
+  require a.size == b.size, root_of(a) == root_of(b), not collide(a, b)
+  claim a == b
+
+  prove every number in 0..a.size { a[number] == b[number] } by {
+    agree_down_to(a, b, a.size + number)
+  }
+}
+
+proof fn agree_down_to(a: [Page], b: [Page], node: Int) {
+  require a.size == b.size, root_of(a) == root_of(b), not collide(a, b)
+  require root_node <= node < 2 * a.size
+  claim checksum_of(a, node) == checksum_of(b, node)
+
+  if node > root_node { agree_down_to(a, b, node / 2) }
 }
 
 test "the root depends on every page, and an update gives the same tree as a new one" {
