@@ -65,6 +65,8 @@ pub type Computer {
   claim @rotation.me == @id and @vouchers.me == @id
   // A computer recovers only in its own turn.
   claim @phase is :working or @rotation.is_my_turn()
+  // It asks for no page but a damaged one.
+  claim if @phase is :checking(job) { job.wants_only_damage(@memory.tree) }
 
 pub fn Computer.new(id: Id, config: Config) -> Computer {
   Computer {
@@ -170,6 +172,8 @@ fn Computer.check_pages(edit self) -> Event? {
 }
 
 fn Computer.execute_queue(edit self) {
+  proved require @phase is not :checking(_)
+
   while @queue.pop_front() is some(command) {
     @results.push_back(@memory.execute(command))
     if @memory.executed % @config.checkpoint_every == 0 { @memory.take_snapshot() }

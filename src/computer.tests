@@ -270,7 +270,7 @@ test "a status from before a peer's last recovery vouches for nothing" {
 
   alone.send_status(1, [0], recoveries: 1)
   _ = alone.step(301)
-  expect alone.phase == :reaching(right_checkpoint(0))
+  expect alone.phase is :reaching(chosen) and chosen == right_checkpoint(0)
 }
 
 test "a peer that stops vouching for a checkpoint no longer counts for it" {
@@ -295,7 +295,7 @@ test "a recovery waits 100 ticks for the newest agreed checkpoint, and then take
 
   // Its peers are told to keep that one from then on.
   _ = alone.step(210)
-  expect alone.phase == :reaching(right_checkpoint(4))
+  expect alone.phase is :reaching(chosen) and chosen == right_checkpoint(4)
   expect alone.letters(0)[0].message
     == :status(Status { recoveries: 0, agreed: 4, vouches_for: [] })
 }

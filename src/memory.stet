@@ -17,6 +17,7 @@ pub type Memory {
   pub readonly executed: Int = 0,
   snapshots: List<Snapshot>,  // oldest first
 } where snapshots.size >= 1
+  claim @tree.page_count() == @pages.size
 
 pub fn Memory.new(page_count: PageCount) -> Memory {
   contents = pages.at_launch(page_count)

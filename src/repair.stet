@@ -2,7 +2,7 @@
 // Each answer has to match a checksum that leads back to the trusted root, so any peer may give it.
 import ./memory { Memory }
 import ./pages { Checksum, Page }
-import ./tree { root_node }
+import ./tree { Tree, checksum_of, root_node, root_of }
 import ./trust { Checkpoint }
 
 // Asks what's under a node of a checkpoint's tree.
@@ -26,7 +26,42 @@ pub fn answer(held: Memory, question: Question) -> Answer? {
 pub type Repair {
   pub readonly checkpoint: Checkpoint,
   pub readonly repaired: List<Size> = [],  // the pages fetched so far
-  wanted: Map<Int, Checksum> = Map(),      // the right checksums of the nodes that still differ
+  wanted: Map<Int, Checksum> = Map(),  // the right checksums of the nodes that still differ
+  taken: ProofOnly<List<Answer>> = proof_only([]),  // the answers that had a wanted checksum
+}
+  claim every node, _ in @wanted { node >= root_node }
+
+  // The wanted checksums lead back to the root: they're those of the pages that it was made from.
+  claim every right: List<Page> {
+    if @aims_at(right) {
+      every node, checksum in @wanted {
+        node >= 2 * right.size or checksum == checksum_of(right, node)
+      }
+    }
+  }
+
+// Whether these pages give the checkpoint's root, and no answer has broken SHA-256 against them.
+pub spec fn Repair.aims_at(self, right: [Page]) -> Bool {
+  root_of(right) == @checkpoint.root and every given in @taken { not given.collides_with(right) }
+}
+
+// Whether it differs from what's really under its node, and yet has the same checksum.
+spec fn Answer.collides_with(self, right: [Page]) -> Bool {
+  match self {
+    :children(node, first, second) => root_node <= node < right.size
+      and tree.join(first, second) == checksum_of(right, node)
+      and (first != checksum_of(right, 2 * node) or second != checksum_of(right, 2 * node + 1))
+    :page(node, page) => right.size <= node < 2 * right.size
+      and pages.checksum(page) == checksum_of(right, node)
+      and page != right[node - right.size]
+  }
+}
+
+// Whether every page that it's asking for failed its check when it was last hashed.
+pub spec fn Repair.wants_only_damage(self, own: Tree) -> Bool {
+  every node, checksum in @wanted {
+    node < own.page_count() or (node < own.nodes.size and own.nodes[node] != checksum)
+  }
 }
 
 // The memory has to stay rolled back to this checkpoint until the repair passes.
@@ -38,7 +73,8 @@ pub fn Repair.questions(self) -> List<Question> {
 
 // Ignores an answer that's wrong, repeated or not asked for.
 pub fn Repair.accept(edit self, edit own: Memory, given: Answer) {
-  claim @checkpoint == old @checkpoint
+  proved require @wants_only_damage(own.tree)
+  claim @checkpoint == old @checkpoint and @wants_only_damage(own.tree)
 
   // A page is only ever replaced by one that has the checksum that was wanted for it.
   claim own.pages.size == old own.pages.size
@@ -47,10 +83,29 @@ pub fn Repair.accept(edit self, edit own: Memory, given: Answer) {
       or (old @wanted).get((old own.tree).leaf_of(number)) == pages.checksum(page)
   }
 
+  // So that's the checkpoint's own page, whatever any peer has sent.
+  claim every right: List<Page> {
+    if right.size == own.pages.size and @aims_at(right) {
+      every number, page in own.pages { page == (old own.pages)[number] or page == right[number] }
+    }
+  }
+
+  // Only a page that failed its check is replaced, and each one is listed.
+  claim if @repaired == old @repaired {
+    own.pages == old own.pages
+  } else {
+    @repaired.last() is some(number)
+      and @repaired == old @repaired + [number]
+      and number < own.pages.size
+      and own.pages == (old own.pages).with_item_at(number, own.pages[number])
+      and (old own.tree).at(own.tree.leaf_of(number)) != pages.checksum(own.pages[number])
+  }
+
   match given {
     :children(node, left, right) => {
       if @wanted.get(node) != tree.join(left, right) { return }
       if own.tree.page_under(node) is not none { return }
+      @taken = proof_only(@taken + [given])
       _ = @wanted.swap_remove(node)
       if own.tree.at(2 * node) != left { @wanted[2 * node] = left }
       if own.tree.at(2 * node + 1) != right { @wanted[2 * node + 1] = right }
@@ -58,6 +113,7 @@ pub fn Repair.accept(edit self, edit own: Memory, given: Answer) {
     :page(node, page) => {
       if @wanted.get(node) != pages.checksum(page) { return }
       number = own.tree.page_under(node) else return
+      @taken = proof_only(@taken + [given])
       _ = @wanted.swap_remove(node)
       own.restore(number, page)
       @repaired.push(number)
@@ -68,8 +124,9 @@ pub fn Repair.accept(edit self, edit own: Memory, given: Answer) {
 // Hashes every page afresh, unless a walk is under way, and returns true if they all match. If not,
 // it starts a walk. So a bit that flips during one walk is caught by the next.
 pub fn Repair.check(edit self, edit own: Memory) -> Bool {
-  claim @checkpoint == old @checkpoint
-  claim if result { tree.root_of(own.pages) == @checkpoint.root }
+  proved require @wants_only_damage(own.tree)
+  claim @checkpoint == old @checkpoint and @wants_only_damage(own.tree)
+  claim if result { root_of(own.pages) == @checkpoint.root }
 
   if not @wanted.is_empty() { return false }
   own.rehash()

@@ -5,7 +5,7 @@ import ./pages { Checksum, Page }
 
 pub const root_node = 1
 
-pub type Tree { nodes: List<Checksum> }  // Node 0 isn't used.
+pub type Tree { pub readonly nodes: List<Checksum> }  // Node 0 isn't used.
   claim @nodes.size >= 2 and @nodes.size % 2 == 0
 
   // Each node is the checksum of its two children.
@@ -83,13 +83,9 @@ pub fn Tree.page_under(self, node: Int) -> Size? { Size.of(node - @nodes.size / 
 // Records one page's new contents. It reads no other page, so damage elsewhere stays silent.
 pub fn Tree.update(edit self, page_number: Size, page: Page) {
   claim @nodes.size == old @nodes.size
-  claim every number in 0..@page_count() {
-    @nodes[@page_count() + number]
-      == if number == page_number {
-        pages.checksum(page)
-      } else {
-        (old @nodes)[@page_count() + number]
-      }
+  claim @at(@leaf_of(page_number)) == pages.checksum(page)
+  claim every leaf in @page_count()..@nodes.size {
+    leaf == @leaf_of(page_number) or @nodes[leaf] == (old @nodes)[leaf]
   }
 
   var node = @leaf_of(page_number)
