@@ -1,6 +1,7 @@
 // The rules that each flight computer follows. It knows only its own state and what it's sent.
 import ./crew { Id }
 import ./ground { Downlink, Uplink }
+import ./ideal
 import ./memory { Memory }
 import ./messages { Letter, Status }
 import ./pages { Bit, Command, PageCount }
@@ -68,7 +69,33 @@ pub type Computer {
   // It asks for no page but a damaged one.
   claim if @phase is :checking(job) { job.wants_only_damage(@memory.tree) }
 
+  // During a check it stays at the checkpoint, and holds no result from before the restart.
+  claim if @phase is :checking(job) {
+    @memory.is_rolled_back() and @memory.executed == job.checkpoint.sequence and @results.is_empty()
+  }
+
+  claim every method { @page_count() == (old self).page_count() }
+
+pub spec fn Computer.page_count(self) -> Size { @memory.pages.size }
+
+// The commands that it has executed, and then those that it's about to.
+pub spec fn Computer.commands(self) -> [Command] { @memory.history + @queue.items() }
+
+// Whether its memory and its results are just what the commands that it executed should have made.
+pub spec fn Computer.is_sound(self) -> Bool {
+  @memory.is_sound() and every offset, value in @results.items() {
+    ideal.is_result(
+      @page_count(),
+      @memory.history,
+      @memory.executed - @results.size + offset,
+      value,
+    )
+  }
+}
+
 pub fn Computer.new(id: Id, config: Config) -> Computer {
+  claim result.is_sound() and result.commands().is_empty()
+
   Computer {
     id,
     config,
@@ -94,6 +121,22 @@ pub fn Computer.step(edit self, now: Int) -> Event? {
   // Replay begins only when the pages, hashed afresh, give that checkpoint's root.
   claim if @phase is :replaying and old @phase is not :replaying {
     old @phase is :checking(job) and tree.root_of(@memory.pages) == job.checkpoint.root
+  }
+
+  // If that's the right root, the computer is sound again, whatever was damaged before.
+  claim if @phase is :replaying and old @phase is :checking(job) {
+    spec right = ideal.pages_after(@page_count(), @memory.history)
+    if job.checkpoint.root == tree.root_of(right) and not tree.collide(@memory.pages, right) {
+      @is_sound()
+    }
+  }
+
+  // It then stays sound, and executes each command once, in order. Only the rollback goes back.
+  claim if (old self).is_sound() { @is_sound() }
+  claim if @phase is :checking(_) and old @phase is :reaching(_) {
+    @commands().is_prefix_of((old self).commands())
+  } else {
+    @commands() == (old self).commands()
   }
 
   // A recovery ends only by replaying all that the ground has announced since the restart.
@@ -163,6 +206,13 @@ fn Computer.reach(edit self, checkpoint: Checkpoint) {
 
 fn Computer.check_pages(edit self) -> Event? {
   if edit @phase is :checking(job) and job.check(edit @memory) {
+    proof {
+      spec right = ideal.pages_after(@memory.pages.size, @memory.history)
+      if job.checkpoint.root == tree.root_of(right) and not tree.collide(@memory.pages, right) {
+        tree.root_covers_every_page(@memory.pages, right)
+      }
+    }
+
     passed = Event.passed(job.checkpoint, job.repaired)
     @phase = :replaying
     return passed
@@ -173,13 +223,25 @@ fn Computer.check_pages(edit self) -> Event? {
 
 fn Computer.execute_queue(edit self) {
   proved require @phase is not :checking(_)
+  claim @memory.history == (old self).commands() and @queue.is_empty()
+  claim if (old self).is_sound() { @is_sound() }
 
   while @queue.pop_front() is some(command) {
+    invariant @commands() == (old self).commands()
+    invariant if (old self).is_sound() { @is_sound() }
+
+    spec earlier = @memory.history
     @results.push_back(@memory.execute(command))
+    proof ideal.past_is_fixed(@memory.pages.size, earlier, @memory.history)
+    prove @memory.history[..@memory.executed] == @memory.history
     if @memory.executed % @config.checkpoint_every == 0 { @memory.take_snapshot() }
   }
 
-  while not @results.is_empty() and @first_vote() < @settled { @results.pop_front() }
+  while not @results.is_empty() and @first_vote() < @settled {
+    invariant if (old self).is_sound() { @is_sound() }
+
+    @results.pop_front()
+  }
 }
 
 fn Computer.first_vote(self) -> Int { @memory.executed - @results.size }
@@ -211,10 +273,25 @@ pub fn Computer.receive_uplink(edit self, uplink: Uplink) {
     @issued is some(count) and count >= uplink.issued and count >= (old @issued else 0)
   }
 
+  // It takes up only the ground's commands, each under its own number.
+  claim every commands: List<Command> {
+    if uplink.quotes(commands) and (old self).commands().is_prefix_of(commands) {
+      @commands().is_prefix_of(commands)
+    }
+  }
+
+  claim identical(@memory, old @memory) and @results == old @results
+
   if @phase is :booting(_) { return }
   @issued = max(@issued else 0, uplink.issued)
   @settled = max(@settled, uplink.settled)
   for offset, command in uplink.commands {
+    invariant every commands: List<Command> {
+      if uplink.quotes(commands) and (old self).commands().is_prefix_of(commands) {
+        @commands().is_prefix_of(commands)
+      }
+    }
+
     if uplink.first_command + offset == @next_command() { @queue.push_back(command) }
   }
 }
@@ -227,6 +304,10 @@ pub fn Computer.receive(edit self, letter: Letter) -> Letter? {
   } else {
     identical(@phase, old @phase)
   }
+
+  // Only an answer during a check can touch the memory.
+  claim @commands() == (old self).commands() and @results == old @results
+  claim old @phase is :checking(_) or identical(@memory, old @memory)
 
   if @phase is :booting(_) or letter.from == @id { return none }
   match letter.message {
@@ -257,6 +338,11 @@ pub fn Computer.downlink(self) -> Downlink? {
   // A recovering computer casts no vote.
   claim if result is some(message) and @phase is not :working { message.votes.is_empty() }
 
+  // A sound computer's every vote is the right result of the command that it's cast for.
+  claim if result is some(message) {
+    message.from == @id and (not @is_sound() or message.is_right(@page_count(), @memory.history))
+  }
+
   if @phase is :booting(_) { return none }
   count = if @is_recovering() { 0 } else { min(@results.size, ground.batch_size) }
   votes = List.filled_by(count, offset => @results[offset])
@@ -271,6 +357,11 @@ pub fn Computer.letters(self, heartbeat: Size) -> List<Letter> {
     if letter.message is :status(status) and @phase is not :working {
       status.vouches_for.is_empty()
     }
+  }
+
+  // A sound one vouches only for right checkpoints.
+  claim every letter in result {
+    letter.from == @id and (not @is_sound() or letter.is_right(@page_count(), @memory.history))
   }
 
   if @phase is :booting(_) { return [] }
@@ -298,6 +389,10 @@ fn Computer.peer(self, n: Size) -> Id { (@id + 1 + n % (crew.size - 1)) % crew.s
 // all differ. A checkpoint waits for the ground to settle its commands, since a recovery replays
 // only the later ones, and could otherwise leave a command without the votes that it needs.
 fn Computer.vouches_for(self) -> List<Checkpoint> {
+  claim if @is_sound() {
+    every checkpoint in result { checkpoint.is_right(@page_count(), @memory.history) }
+  }
+
   var sequences = @memory.recent_sequences(recent_checkpoints, @settled)
   for sequence in @agreed {
     if sequence <= @settled { sequences.push_unique(sequence) }

@@ -1,6 +1,7 @@
 // The ground station. It numbers the commands from 0, sends each computer those that it lacks, and
 // accepts their results in order, each once more computers have voted for it than may be faulty.
 import ./crew { Id }
+import ./ideal
 import ./pages { Command }
 
 pub const batch_size = 64  // the most commands or votes in one message
@@ -15,6 +16,12 @@ pub data Downlink {
 
 pub spec fn Downlink.vote_on(self, number: Int) -> u32? {
   if 0 <= number - @first_vote < @votes.size { @votes[number - @first_vote] } else { none }
+}
+
+pub spec fn Downlink.is_right(self, page_count: Size, commands: [Command]) -> Bool {
+  every offset, vote in @votes {
+    ideal.is_result(page_count, commands, @first_vote + offset, vote)
+  }
 }
 
 // The ground's reply.

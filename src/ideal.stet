@@ -28,3 +28,21 @@ pub spec fn is_result(count: Size, commands: [Command], number: Int, value: u32)
 pub spec fn is_root(count: Size, commands: [Command], sequence: Int, root: pages.Checksum) -> Bool {
   0 <= sequence <= commands.size and root == root_of(pages_after(count, commands[..sequence]))
 }
+
+// Later commands change nothing that came before them.
+pub proof fn past_is_fixed(count: Size, earlier: [Command], later: [Command]) {
+  require earlier.is_prefix_of(later)
+  claim every number in 0..earlier.size {
+    every value: u32 {
+      is_result(count, earlier, number, value) == is_result(count, later, number, value)
+    }
+  }
+
+  claim every sequence in 0..=earlier.size {
+    every root: pages.Checksum {
+      is_root(count, earlier, sequence, root) == is_root(count, later, sequence, root)
+    }
+  }
+
+  prove every end in 0..=earlier.size { earlier[..end] == later[..end] }
+}

@@ -127,6 +127,7 @@ pub fn Repair.check(edit self, edit own: Memory) -> Bool {
   proved require @wants_only_damage(own.tree)
   claim @checkpoint == old @checkpoint and @wants_only_damage(own.tree)
   claim if result { root_of(own.pages) == @checkpoint.root }
+  claim if result and own.is_rolled_back() and own.has_right_pages() { own.is_sound() }
 
   if not @wanted.is_empty() { return false }
   own.rehash()

@@ -1,9 +1,14 @@
 // Which checkpoints to believe.
 import ./crew { Id }
-import ./pages { Checksum }
+import ./ideal
+import ./pages { Checksum, Command }
 
 // The root of the memory's tree after the first `sequence` commands.
 pub data Checkpoint { sequence: Int, root: Checksum }
+
+pub spec fn Checkpoint.is_right(self, page_count: Size, commands: [Command]) -> Bool {
+  ideal.is_root(page_count, commands, @sequence, @root)
+}
 
 // What each peer last vouched for. A computer's own word counts for nothing here.
 pub type Vouchers { pub readonly me: Id, pub readonly by_peer: [List<Checkpoint>; crew.size] }
