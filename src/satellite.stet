@@ -5,7 +5,7 @@ import ./crew { Id }
 import ./ground { Downlink, Ground, Uplink }
 import ./messages { Letter }
 import ./network { Chance, Link }
-import ./pages { Bit }
+import ./pages { Bit, Command }
 
 const heartbeat_ticks = 4
 
@@ -38,7 +38,16 @@ spec fn is_truthful(letter: Letter, computers: [Computer]) -> Bool {
   }
 }
 
+// Whether each computer has executed the first of these commands, each once and in order, and has
+// been sent no others.
+pub spec fn Satellite.follows(self, commands: [Command]) -> Bool {
+  (every each in @computers { each.commands().is_prefix_of(commands) })
+    and every packet in @uplink.in_flight { packet.message.quotes(commands) }
+}
+
 pub fn Satellite.new(config: Config, drop_chance: Chance, seed: u64) -> Satellite {
+  claim result.follows([])
+
   Satellite {
     computers: List.filled_by(crew.size, id => Computer.new(id, config)),
     bus: network.link(drop_chance, random.stream(seed, 0)),
@@ -54,11 +63,18 @@ pub fn Satellite.messages_dropped(self) -> Int {
 }
 
 pub fn Satellite.flip(edit self, id: Id, page_number: Size, bit: Bit) {
+  claim every commands: List<Command> {
+    if (old self).follows(commands) { @follows(commands) }
+  }
+
   @computers[id].flip(page_number, bit)
 }
 
 // Delivers what has arrived, lets each computer work, and returns what happened to them.
 pub fn Satellite.tick(edit self, now: Size, edit station: Ground) -> List<(Id, Event)> {
+  proved require @follows(station.commands)
+  claim station.commands == old station.commands and @follows(station.commands)
+
   while @downlink.receive(now) is some(message) { @uplink.send(now, station.receive(message)) }
   while @uplink.receive(now) is some(message) { @computers[message.to].receive_uplink(message) }
   while @bus.receive(now) is some(letter) { @deliver(now, letter) }

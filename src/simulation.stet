@@ -65,6 +65,8 @@ pub type Simulation {
   pub readonly wrong_checkpoints: Int = 0,
   pub readonly longest_wait: Int = 0,  // in ticks, that a command has gone without a result
 }
+  // Every computer executes the ground's commands, each once and in order.
+  claim @craft.follows(@station.commands)
 
 pub fn Simulation.new(scenario: Scenario) -> Simulation {
   flawless = Memory.new(scenario.config.page_count)
