@@ -93,6 +93,15 @@ pub spec fn Computer.is_sound(self) -> Bool {
   }
 }
 
+// Whether it's sound, and nobody but `faulty` has vouched to it for a wrong checkpoint. It then
+// recovers to a right one, and has nothing to fetch.
+pub spec fn Computer.is_safe_from(self, faulty: Id, commands: [Command]) -> Bool {
+  @is_sound()
+    and @vouchers.are_right_but_for(faulty, @page_count(), commands)
+    and (@phase.target() is not some(checkpoint) or checkpoint.is_right(@page_count(), commands))
+    and (@phase is not :checking(job) or job.is_idle())
+}
+
 pub fn Computer.new(id: Id, config: Config) -> Computer {
   claim result.is_sound() and result.commands().is_empty()
 
@@ -137,6 +146,16 @@ pub fn Computer.step(edit self, now: Int) -> Event? {
     @commands().is_prefix_of((old self).commands())
   } else {
     @commands() == (old self).commands()
+  }
+
+  // One faulty peer can't lead it astray.
+  claim every commands: List<Command> {
+    every faulty in 0..4 {
+      if (old self).commands().is_prefix_of(commands)
+          and (old self).is_safe_from(faulty, commands) {
+        @is_safe_from(faulty, commands)
+      }
+    }
   }
 
   // A recovery ends only by replaying all that the ground has announced since the restart.
@@ -205,6 +224,17 @@ fn Computer.reach(edit self, checkpoint: Checkpoint) {
 }
 
 fn Computer.check_pages(edit self) -> Event? {
+  prove every commands: List<Command> {
+    if @commands().is_prefix_of(commands)
+        and @is_sound()
+        and @phase is :checking(job)
+        and job.checkpoint.is_right(@page_count(), commands) {
+      tree.root_of(@memory.pages) == job.checkpoint.root
+    }
+  } by {
+    prove commands[..@memory.executed] == @memory.history
+  }
+
   if edit @phase is :checking(job) and job.check(edit @memory) {
     proof {
       spec right = ideal.pages_after(@memory.pages.size, @memory.history)
@@ -308,6 +338,32 @@ pub fn Computer.receive(edit self, letter: Letter) -> Letter? {
   // Only an answer during a check can touch the memory.
   claim @commands() == (old self).commands() and @results == old @results
   claim old @phase is :checking(_) or identical(@memory, old @memory)
+
+  // Nothing that one faulty peer sends can lead it astray.
+  claim every commands: List<Command> {
+    every faulty in 0..4 {
+      if (old self).is_safe_from(faulty, commands)
+          and (letter.from == faulty or letter.is_right(@page_count(), commands)) {
+        @is_safe_from(faulty, commands)
+      }
+    }
+  }
+
+  // A status is filed under its sender, unless it's from before that peer's last recovery.
+  claim every peer in 0..4 {
+    @vouchers.by_peer[peer]
+      == if letter.message is :status(status)
+          and peer == letter.from
+          and peer != @id
+          and @phase is not :booting(_)
+          and status.recoveries >= (old @rotation).finished[peer] {
+            status.vouches_for
+          } else {
+            (old @vouchers).by_peer[peer]
+          }
+  }
+
+  claim if result is some(reply) { reply.message is :answer(_) }
 
   if @phase is :booting(_) or letter.from == @id { return none }
   match letter.message {

@@ -64,6 +64,8 @@ pub spec fn Repair.wants_only_damage(self, own: Tree) -> Bool {
   }
 }
 
+pub spec fn Repair.is_idle(self) -> Bool { @wanted.is_empty() }
+
 // The memory has to stay rolled back to this checkpoint until the repair passes.
 pub fn Repair.new(checkpoint: Checkpoint) -> Repair { Repair { checkpoint } }
 
@@ -75,6 +77,7 @@ pub fn Repair.questions(self) -> List<Question> {
 pub fn Repair.accept(edit self, edit own: Memory, given: Answer) {
   proved require @wants_only_damage(own.tree)
   claim @checkpoint == old @checkpoint and @wants_only_damage(own.tree)
+  claim if (old self).is_idle() { @is_idle() and identical(own, old own) }
 
   // A page is only ever replaced by one that has the checksum that was wanted for it.
   claim own.pages.size == old own.pages.size
@@ -128,6 +131,9 @@ pub fn Repair.check(edit self, edit own: Memory) -> Bool {
   claim @checkpoint == old @checkpoint and @wants_only_damage(own.tree)
   claim if result { root_of(own.pages) == @checkpoint.root }
   claim if result and own.is_rolled_back() and own.has_right_pages() { own.is_sound() }
+
+  // Pages that match pass at once, and nothing is fetched.
+  claim if (old self).is_idle() and root_of(own.pages) == @checkpoint.root { result }
 
   if not @wanted.is_empty() { return false }
   own.rehash()

@@ -13,6 +13,17 @@ pub spec fn Checkpoint.is_right(self, page_count: Size, commands: [Command]) -> 
 // What each peer last vouched for. A computer's own word counts for nothing here.
 pub type Vouchers { pub readonly me: Id, pub readonly by_peer: [List<Checkpoint>; crew.size] }
 
+pub spec fn Vouchers.are_right_but_for(
+  self,
+  faulty: Id,
+  page_count: Size,
+  commands: [Command],
+) -> Bool {
+  every peer, list in @by_peer {
+    peer == faulty or every checkpoint in list { checkpoint.is_right(page_count, commands) }
+  }
+}
+
 pub fn Vouchers.new(me: Id) -> Vouchers {
   claim result.me == me
   claim every list in result.by_peer { list.is_empty() }
