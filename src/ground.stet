@@ -81,6 +81,22 @@ spec fn is_filed_truly(heard: [Downlink], number: Int, ballot: Ballot) -> Bool {
   }
 }
 
+pub spec fn Ground.has_heard_right_but_for(self, faulty: Id, page_count: Size) -> Bool {
+  every message in @heard {
+    message.from == faulty or message.is_right(page_count, @commands)
+  }
+}
+
+pub spec fn Ground.has_right_results(self, page_count: Size) -> Bool {
+  every number, value in @results { ideal.is_result(page_count, @commands, number, value) }
+}
+
+// Whatever one computer sends, it can't get a wrong result accepted.
+pub proof fn Ground.outvotes(self, faulty: Id, page_count: Size) {
+  require @has_heard_right_but_for(faulty, page_count)
+  claim @has_right_results(page_count)
+}
+
 pub fn Ground.new() -> Ground { Ground {} }
 
 pub fn Ground.issue(edit self, command: Command) { @commands.push(command) }

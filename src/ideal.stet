@@ -29,20 +29,24 @@ pub spec fn is_root(count: Size, commands: [Command], sequence: Int, root: pages
   0 <= sequence <= commands.size and root == root_of(pages_after(count, commands[..sequence]))
 }
 
-// Later commands change nothing that came before them.
-pub proof fn past_is_fixed(count: Size, earlier: [Command], later: [Command]) {
-  require earlier.is_prefix_of(later)
-  claim every number in 0..earlier.size {
+// Whether the results and checkpoints of the earlier commands are the same with the later ones.
+pub spec fn agree(count: Size, earlier: [Command], later: [Command]) -> Bool {
+  (every number in 0..earlier.size {
     every value: u32 {
       is_result(count, earlier, number, value) == is_result(count, later, number, value)
     }
-  }
-
-  claim every sequence in 0..=earlier.size {
-    every root: pages.Checksum {
-      is_root(count, earlier, sequence, root) == is_root(count, later, sequence, root)
+  })
+    and every sequence in 0..=earlier.size {
+      every root: pages.Checksum {
+        is_root(count, earlier, sequence, root) == is_root(count, later, sequence, root)
+      }
     }
-  }
+}
+
+// Later commands change nothing that came before them.
+pub proof fn past_is_fixed(count: Size, earlier: [Command], later: [Command]) {
+  require earlier.is_prefix_of(later)
+  claim agree(count, earlier, later)
 
   prove every end in 0..=earlier.size { earlier[..end] == later[..end] }
 }

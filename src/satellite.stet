@@ -3,6 +3,7 @@ import random
 import ./computer { Computer, Config, Event }
 import ./crew { Id }
 import ./ground { Downlink, Ground, Uplink }
+import ./ideal
 import ./messages { Letter }
 import ./network { Chance, Link }
 import ./pages { Bit, Command }
@@ -14,9 +15,11 @@ pub type Satellite {
   bus: Link<Letter>,
   downlink: Link<Downlink>,
   uplink: Link<Uplink>,
+  hit: ProofOnly<List<Id>> = proof_only([]),  // the computer of each flip so far
 }
   claim @computers.size == crew.size
-  claim every id, each in @computers { each.id == id }
+  claim every id, each in @computers { each.id == id and each.page_count() == @page_count() }
+  claim every method { @page_count() == (old self).page_count() }
 
   // No two computers are ever recovering at once, whichever letters are lost or late.
   claim every a in @computers {
@@ -45,8 +48,29 @@ pub spec fn Satellite.follows(self, commands: [Command]) -> Bool {
     and every packet in @uplink.in_flight { packet.message.quotes(commands) }
 }
 
+pub spec fn Satellite.page_count(self) -> Size { @computers.first()?.memory.pages.size else 0 }
+
+pub spec fn Satellite.is_only_hit_in(self, faulty: Id) -> Bool {
+  every id in @hit { id == faulty }
+}
+
+// Whether the other three are safe from this computer, and all that they've sent is right. It says
+// nothing about what the faulty one holds or sends.
+pub spec fn Satellite.withstands(self, faulty: Id, commands: [Command]) -> Bool {
+  (every each in @computers { each.id == faulty or each.is_safe_from(faulty, commands) })
+    and (every packet in @bus.in_flight {
+      packet.message.from == faulty or packet.message.is_right(@page_count(), commands)
+    })
+    and every packet in @downlink.in_flight {
+      packet.message.from == faulty or packet.message.is_right(@page_count(), commands)
+    }
+}
+
 pub fn Satellite.new(config: Config, drop_chance: Chance, seed: u64) -> Satellite {
-  claim result.follows([])
+  claim result.follows([]) and result.page_count() == config.page_count
+  claim every faulty in 0..4 {
+    result.is_only_hit_in(faulty) and result.withstands(faulty, [])
+  }
 
   Satellite {
     computers: List.filled_by(crew.size, id => Computer.new(id, config)),
@@ -67,13 +91,27 @@ pub fn Satellite.flip(edit self, id: Id, page_number: Size, bit: Bit) {
     if (old self).follows(commands) { @follows(commands) }
   }
 
+  claim @hit == old @hit + [id]
+  claim every commands: List<Command> {
+    if (old self).withstands(id, commands) { @withstands(id, commands) }
+  }
+
   @computers[id].flip(page_number, bit)
+  @hit = proof_only(@hit + [id])
 }
 
 // Delivers what has arrived, lets each computer work, and returns what happened to them.
 pub fn Satellite.tick(edit self, now: Size, edit station: Ground) -> List<(Id, Event)> {
   proved require @follows(station.commands)
   claim station.commands == old station.commands and @follows(station.commands)
+  claim @hit == old @hit
+  claim every faulty in 0..4 {
+    if (old self).withstands(faulty, station.commands)
+        and (old station).has_heard_right_but_for(faulty, @page_count()) {
+      @withstands(faulty, station.commands)
+        and station.has_heard_right_but_for(faulty, @page_count())
+    }
+  }
 
   while @downlink.receive(now) is some(message) { @uplink.send(now, station.receive(message)) }
   while @uplink.receive(now) is some(message) { @computers[message.to].receive_uplink(message) }
@@ -90,11 +128,35 @@ pub fn Satellite.tick(edit self, now: Size, edit station: Ground) -> List<(Id, E
 
 fn Satellite.deliver(edit self, now: Size, letter: Letter) {
   proved require is_truthful(letter, @computers)
+  claim every commands: List<Command> {
+    every faulty in 0..4 {
+      if (old self).withstands(faulty, commands)
+          and (letter.from == faulty or letter.is_right(@page_count(), commands)) {
+        @withstands(faulty, commands)
+      }
+    }
+  }
 
   if @computers[letter.to].receive(letter) is some(reply) { @bus.send(now, reply) }
 }
 
 fn Satellite.send_heartbeat(edit self, now: Size, id: Id) {
+  claim every commands: List<Command> {
+    every faulty in 0..4 {
+      if @follows(commands) and (old self).withstands(faulty, commands) {
+        @withstands(faulty, commands)
+      }
+    }
+  }
+
+  prove every commands: List<Command> {
+    if @follows(commands) {
+      ideal.agree(@page_count(), @computers[id].memory.history, commands)
+    }
+  } by {
+    ideal.past_is_fixed(@page_count(), @computers[id].memory.history, commands)
+  }
+
   if @computers[id].downlink() is some(message) { @downlink.send(now, message) }
   for letter in take @computers[id].letters(now / heartbeat_ticks) { @bus.send(now, letter) }
 }

@@ -4,6 +4,7 @@ import ./computer { Config, Event, Interval }
 import ./crew { Id }
 import ./faults { Faults }
 import ./ground { Ground }
+import ./ideal
 import ./memory { Memory }
 import ./network { Chance }
 import ./pages { Bit, Command }
@@ -67,6 +68,23 @@ pub type Simulation {
 }
   // Every computer executes the ground's commands, each once and in order.
   claim @craft.follows(@station.commands)
+  claim @craft.page_count() == @scenario.config.page_count
+
+  // However many bits flip in one computer, the other three stay sound and outvote it.
+  claim every faulty in 0..4 {
+    if @craft.is_only_hit_in(faulty) {
+      @craft.withstands(faulty, @station.commands)
+        and @station.has_heard_right_but_for(faulty, @craft.page_count())
+    }
+  }
+
+// One faulty computer never gets a wrong result accepted, at any tick of any flight.
+pub proof fn one_fault_does_no_harm(flight: Simulation, faulty: Id) {
+  require flight.craft.is_only_hit_in(faulty)
+  claim flight.station.has_right_results(flight.scenario.config.page_count)
+
+  flight.station.outvotes(faulty, flight.scenario.config.page_count)
+}
 
 pub fn Simulation.new(scenario: Scenario) -> Simulation {
   flawless = Memory.new(scenario.config.page_count)
@@ -112,7 +130,9 @@ fn Simulation.issue_command(edit self) {
     amount: u32.wrap(@command_rng.next()),
   }
 
+  spec earlier = @station.commands
   @station.issue(command)
+  proof ideal.past_is_fixed(@craft.page_count(), earlier, @station.commands)
   @right_results.push(@flawless.execute(command))
   if @flawless.executed % @scenario.config.checkpoint_every == 0 {
     @right_checkpoints.add(Checkpoint { sequence: @flawless.executed, root: @flawless.tree.root() })
