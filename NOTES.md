@@ -7,7 +7,8 @@
   ground to step in.
 - **What counts as an excess fault?** Here, more than one computer holding damage at once. A
   computer that is only away for its restart isn't counted, since four can spare one that's away
-  and one that's damaged.
+  and one that's damaged. A repaired one is counted for as long as the ground holds a wrong vote of
+  its on an open command, since another computer that gets the same damage could second it.
 - **Who puts the commands in order?** Here the ground numbers them, sends them again when asked, and
   is never wrong. The computers agree on checkpoints and vote on results, but not on the order.
 
@@ -34,7 +35,8 @@
 - A recovery takes the newest trusted checkpoint. It waits up to 100 ticks to hear from all three
   peers, and for the newest that any has agreed on to be trusted, before it makes do with another.
 - A computer counts as damaged from a flip until its pages next match a right checkpoint, even if a
-  second flip happens to undo the first.
+  second flip happens to undo the first, and after that until its wrong votes are settled or
+  replaced.
 - "Pages repaired" counts pages fetched from peers. Damage that the rollback to the checkpoint
   happens to undo isn't counted.
 - During excess faults, two computers with the same damage can get a wrong result accepted or a

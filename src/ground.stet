@@ -101,6 +101,11 @@ pub fn Ground.new() -> Ground { Ground {} }
 
 pub fn Ground.issue(edit self, command: Command) { @commands.push(command) }
 
+// A computer's votes on the commands that aren't settled, each with its command's number.
+pub fn Ground.open_votes(self, id: Id) -> List<(Int, u32)> {
+  @ballots.filter_map((number, ballot) => (number, try ballot[id]))
+}
+
 fn winner(ballot: Ballot) -> u32? {
   // No computer gets a result accepted by itself, and two that agree always settle the command.
   claim if result is some(value) {

@@ -60,6 +60,7 @@ pub type Simulation {
   flawless: Memory,
   right_results: List<u32> = [],
   right_checkpoints: Set<Checkpoint>,
+  has_bad_pages: [Bool; crew.size] = [false; crew.size],
   pub readonly faults: Faults = Faults.new(),
   pub readonly recoveries: List<Recovery> = [],
   pub readonly bits_flipped: Int = 0,
@@ -102,7 +103,7 @@ pub fn Simulation.run(edit self, ticks: Size) {
   for _ in 0..ticks {
     if @now % @scenario.command_every == 0 { @issue_command() }
     @irradiate()
-    @faults.observe(@now)
+    @observe_faults()
     if @station.results.size < @station.commands.size {
       @longest_wait = max(@longest_wait, @now - @station.results.size * @scenario.command_every)
     }
@@ -149,9 +150,23 @@ fn Simulation.irradiate(edit self) {
 
   for flip in flips {
     @craft.flip(flip.computer, flip.page, flip.bit)
-    @faults.mark(flip.computer, true)
+    @has_bad_pages[flip.computer] = true
     @bits_flipped += 1
   }
+}
+
+// A wrong vote outlasts the repair of the pages that it came from, and another computer may yet
+// second it. None is still on its way by then, since booting takes longer than any message.
+fn Simulation.observe_faults(edit self) {
+  for id in 0..crew.size {
+    @faults.mark(id, @has_bad_pages[id] or (@faults.is_damaged[id] and @has_wrong_open_vote(id)))
+  }
+
+  @faults.observe(@now)
+}
+
+fn Simulation.has_wrong_open_vote(self, id: Id) -> Bool {
+  @station.open_votes(id).any(((number, vote)) => vote != @right_results[number])
 }
 
 // Recoveries never overlap, so an event that doesn't begin one belongs to the last.
@@ -166,7 +181,7 @@ fn Simulation.record(edit self, id: Id, event: Event) {
 
       // Two peers with the very same damage can vouch for a wrong checkpoint.
       is_wrong = not @right_checkpoints.has(checkpoint)
-      @faults.mark(id, is_wrong)
+      @has_bad_pages[id] = is_wrong
       if is_wrong { @wrong_checkpoints += 1 }
     }
     :rejoined => {

@@ -55,6 +55,27 @@ test "every wrong checkpoint and every wrong result is counted" {
   expect on_damaged_counters > 1 and flight.wrong_results() == on_damaged_counters
 }
 
+// B gets A's very damage just after A's pages are repaired. It's so far behind that it then seconds
+// a wrong vote that A cast before its restart.
+test "a repaired computer counts as damaged while its wrong vote can still win" {
+  (seed, drop_chance, tick) =
+    each((u64(890), 0.6, 284), (u64(1158), 0.6, 274), (u64(172), 0.75, 336))
+  config = Config { page_count: 1, checkpoint_every: 16, restart_every: 250 }
+  flips = [flip(0, 0, 0, 0), flip(tick, 1, 0, 0)]
+  var flight =
+    flown(Scenario { seed, config, command_every: 1, drop_chance, flip_chance: 0.0, flips }, tick)
+  expect flight.recoveries[0].repaired == [0] and flight.recoveries[0].checkpoint is not none
+
+  for now in tick..tick + 500 {
+    wrong_before = flight.wrong_results()
+    flight.run(1)
+    if flight.wrong_results() > wrong_before { expect flight.faults.excess.last()?.last == now }
+  }
+
+  expect flight.wrong_results() > 0
+  expect flight.faults.excess[0].first == tick and not flight.faults.is_damaged[0]
+}
+
 test "a page with no good copy stops the rotation" {
   flight = flown(quiet_but_for(List.filled_by(4, id => flip(0, id, 0, id))), 900)
   expect flight.recoveries == [Recovery { computer: 0, began: 100 }]
