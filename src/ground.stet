@@ -99,7 +99,11 @@ pub proof fn Ground.outvotes(self, faulty: Id, page_count: Size) {
 
 pub fn Ground.new() -> Ground { Ground {} }
 
-pub fn Ground.issue(edit self, command: Command) { @commands.push(command) }
+pub fn Ground.issue(edit self, command: Command) {
+  claim @commands == old @commands + [command]
+
+  @commands.push(command)
+}
 
 // A computer's votes on the commands that aren't settled, each with its command's number.
 pub fn Ground.open_votes(self, id: Id) -> List<(Int, u32)> {

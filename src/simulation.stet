@@ -79,6 +79,14 @@ pub type Simulation {
     }
   }
 
+  // The results that the flight is judged against are the right ones.
+  claim @flawless.history == @station.commands and @flawless.has_right_pages()
+  claim @flawless.pages.size == @craft.page_count()
+    and @right_results.size == @station.commands.size
+  claim every number, value in @right_results {
+    ideal.is_result(@craft.page_count(), @station.commands, number, value)
+  }
+
 // One faulty computer never gets a wrong result accepted, at any tick of any flight.
 pub proof fn one_fault_does_no_harm(flight: Simulation, faulty: Id) {
   require flight.craft.is_only_hit_in(faulty)
@@ -116,8 +124,13 @@ pub fn Simulation.run(edit self, ticks: Size) {
 }
 
 pub fn Simulation.wrong_results(self) -> Int {
+  claim (result == 0) == @station.has_right_results(@scenario.config.page_count)
+
   var wrong = 0
   for number, value in @station.results {
+    invariant wrong >= 0
+      and (wrong == 0) == every each in 0..number { @station.results[each] == @right_results[each] }
+
     if value != @right_results[number] { wrong += 1 }
   }
 
@@ -135,6 +148,9 @@ fn Simulation.issue_command(edit self) {
   @station.issue(command)
   proof ideal.past_is_fixed(@craft.page_count(), earlier, @station.commands)
   @right_results.push(@flawless.execute(command))
+  prove @flawless.history == earlier + [command]
+  prove @flawless.history == @station.commands
+  prove @station.commands[..@station.commands.size] == @flawless.history
   if @flawless.executed % @scenario.config.checkpoint_every == 0 {
     @right_checkpoints.add(Checkpoint { sequence: @flawless.executed, root: @flawless.tree.root() })
   }
