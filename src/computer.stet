@@ -224,6 +224,7 @@ fn Computer.reach(edit self, checkpoint: Checkpoint) {
 }
 
 fn Computer.check_pages(edit self) -> Event? {
+  // A sound memory has the right checkpoint's root, so its check passes at once.
   prove every commands: List<Command> {
     if @commands().is_prefix_of(commands)
         and @is_sound()
@@ -231,8 +232,6 @@ fn Computer.check_pages(edit self) -> Event? {
         and job.checkpoint.is_right(@page_count(), commands) {
       tree.root_of(@memory.pages) == job.checkpoint.root
     }
-  } by {
-    prove commands[..@memory.executed] == @memory.history
   }
 
   if edit @phase is :checking(job) and job.check(edit @memory) {
@@ -260,18 +259,11 @@ fn Computer.execute_queue(edit self) {
     invariant @commands() == (old self).commands()
     invariant if (old self).is_sound() { @is_sound() }
 
-    spec earlier = @memory.history
     @results.push_back(@memory.execute(command))
-    proof ideal.past_is_fixed(@memory.pages.size, earlier, @memory.history)
-    prove @memory.history[..@memory.executed] == @memory.history
     if @memory.executed % @config.checkpoint_every == 0 { @memory.take_snapshot() }
   }
 
-  while not @results.is_empty() and @first_vote() < @settled {
-    invariant if (old self).is_sound() { @is_sound() }
-
-    @results.pop_front()
-  }
+  while not @results.is_empty() and @first_vote() < @settled { @results.pop_front() }
 }
 
 fn Computer.first_vote(self) -> Int { @memory.executed - @results.size }
@@ -316,12 +308,6 @@ pub fn Computer.receive_uplink(edit self, uplink: Uplink) {
   @issued = max(@issued else 0, uplink.issued)
   @settled = max(@settled, uplink.settled)
   for offset, command in uplink.commands {
-    invariant every commands: List<Command> {
-      if uplink.quotes(commands) and (old self).commands().is_prefix_of(commands) {
-        @commands().is_prefix_of(commands)
-      }
-    }
-
     if uplink.first_command + offset == @next_command() { @queue.push_back(command) }
   }
 }

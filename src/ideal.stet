@@ -47,6 +47,4 @@ pub spec fn agree(count: Size, earlier: [Command], later: [Command]) -> Bool {
 pub proof fn past_is_fixed(count: Size, earlier: [Command], later: [Command]) {
   require earlier.is_prefix_of(later)
   claim agree(count, earlier, later)
-
-  prove every end in 0..=earlier.size { earlier[..end] == later[..end] }
 }

@@ -29,7 +29,8 @@ pub type Memory {
     if (old self).is_sound() { @is_sound() }
   }
 
-// Whether the pages, the tree and every checkpoint are just what the commands should have made.
+// Whether the pages, the tree, and each checkpoint's pages and root, are just what the commands
+// should have made.
 pub spec fn Memory.is_sound(self) -> Bool {
   @has_right_pages() and @tree.covers(@pages) and every position, snapshot in @snapshots {
     snapshot.undoes(@right_pages_at(position + 1), @right_pages_at(position))
@@ -74,16 +75,10 @@ pub fn Memory.execute(edit self, command: Command) -> u32 {
   claim command.page < @pages.size and result == @pages[command.page][command.slot]
 
   @preserve(command.page)
-  spec before = self
   answer = pages.apply(edit @pages[command.page], command)
   @tree.update(command.page, @pages[command.page])
   @executed += 1
   @history = proof_only(@history + [command])
-  prove every sequence in 0..@executed { @history[..sequence] == before.history[..sequence] }
-  prove every position in 0..@snapshots.size {
-    @right_pages_at(position) == before.right_pages_at(position)
-  }
-
   answer
 }
 
@@ -106,6 +101,7 @@ fn Memory.preserve(edit self, page_number: Size) {
     node /= 2
   }
 
+  // Only the last snapshot has changed, and what it gained is what the memory holds now.
   prove @history[..@executed] == @history
   prove every position in 0..=@snapshots.size {
     @right_pages_at(position) == (old self).right_pages_at(position)
@@ -113,12 +109,7 @@ fn Memory.preserve(edit self, page_number: Size) {
 
   spec last = @snapshots.size - 1
   prove if (old self).is_sound() { @right_pages_at(@snapshots.size) == @pages }
-  prove if (old self).is_sound() { root_of(@right_pages_at(@snapshots.size)) == @tree.root() }
   prove if (old self).is_sound() { (old @snapshots)[last].undoes(@pages, @right_pages_at(last)) }
-  prove if (old self).is_sound() {
-    @snapshots[last].checksums.get(root_node) == root_of(@right_pages_at(last))
-  }
-
   prove if (old self).is_sound() { @snapshots[last].undoes(@pages, @right_pages_at(last)) }
   prove every position in 0..last { identical(@snapshots[position], (old @snapshots)[position]) }
 }
@@ -186,7 +177,6 @@ pub fn Memory.roll_back(edit self, sequence: Int) {
 
     spec later = @pages
     for number, page in snapshot.pages {
-      invariant @pages.size == later.size
       invariant every each in 0..later.size {
         @pages[each]
           == if _rest.has(each) { later[each] } else { snapshot.pages.get(each) else later[each] }
@@ -199,7 +189,6 @@ pub fn Memory.roll_back(edit self, sequence: Int) {
   @snapshots = [Snapshot { sequence }]
   @executed = sequence
   @history = proof_only(@history[..sequence])
-  prove @history[..sequence] == @history
   @rehash()
 }
 

@@ -41,12 +41,9 @@ pub fn checksum(page: Page) -> Checksum {
   for slot, counter in page {
     invariant hash.has_input(bytes_of(page[..slot]))
 
-    spec before = hash
     hash.add(counter.be_bytes())
-    proof hash.add_appends_input(before, bytes_of(page[..slot]), counter.be_bytes())
   }
 
-  proof hash.digest_matches_spec(bytes_of(page))
   hash.digest()
 }
 

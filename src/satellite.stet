@@ -149,6 +149,7 @@ fn Satellite.send_heartbeat(edit self, now: Size, id: Id) {
     }
   }
 
+  // What's right for the commands that it has executed is right for all of the ground's.
   prove every commands: List<Command> {
     if @follows(commands) {
       ideal.agree(@page_count(), @computers[id].memory.history, commands)

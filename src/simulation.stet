@@ -92,6 +92,7 @@ pub proof fn one_fault_does_no_harm(flight: Simulation, faulty: Id) {
   require flight.craft.is_only_hit_in(faulty)
   claim flight.station.has_right_results(flight.scenario.config.page_count)
 
+  // Each result needed a second vote, and all that the other three sent was right.
   flight.station.outvotes(faulty, flight.scenario.config.page_count)
 }
 
@@ -128,9 +129,6 @@ pub fn Simulation.wrong_results(self) -> Int {
 
   var wrong = 0
   for number, value in @station.results {
-    invariant wrong >= 0
-      and (wrong == 0) == every each in 0..number { @station.results[each] == @right_results[each] }
-
     if value != @right_results[number] { wrong += 1 }
   }
 

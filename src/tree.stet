@@ -41,16 +41,8 @@ pub fn join(left: Checksum, right: Checksum) -> Checksum {
   claim result[..] == sha256.sha256_of(left[..] + right[..])
 
   var hash = sha256.Sha256.new()
-  spec empty = hash
   hash.add(left)
-  spec half = hash
   hash.add(right)
-  proof {
-    half.add_appends_input(empty, [], left)
-    hash.add_appends_input(half, left, right)
-    hash.digest_matches_spec(left[..] + right[..])
-  }
-
   hash.digest()
 }
 
@@ -90,10 +82,7 @@ pub fn Tree.update(edit self, page_number: Size, page: Page) {
 
   var node = @leaf_of(page_number)
   @nodes[node] = pages.checksum(page)
-  spec written = @nodes
   while node > root_node {
-    invariant root_node <= node < @nodes.size and @nodes.size == written.size
-    invariant every leaf in @nodes.size / 2..@nodes.size { @nodes[leaf] == written[leaf] }
     invariant every other in root_node..@nodes.size / 2 {
       other == node / 2 or is_joined(@nodes, other)
     }
@@ -115,20 +104,21 @@ pub proof fn Tree.matches(self, contents: [Page], node: Int) {
   }
 }
 
-// Whether SHA-256 has been broken: at some node, these two trees hash different things alike.
+// Whether SHA-256 has been broken: at some node, these two trees get one checksum from two inputs.
 pub spec fn collide(a: [Page], b: [Page]) -> Bool {
   any node in root_node..2 * a.size {
-    checksum_of(a, node) == checksum_of(b, node) and not hash_the_same(a, b, node)
+    checksum_of(a, node) == checksum_of(b, node) and not have_same_input(a, b, node)
   }
 }
 
-spec fn hash_the_same(a: [Page], b: [Page], node: Int) -> Bool {
+spec fn have_same_input(a: [Page], b: [Page], node: Int) -> Bool {
   if node >= a.size { return a.get(node - a.size) == b.get(node - a.size) }
   checksum_of(a, 2 * node) == checksum_of(b, 2 * node)
     and checksum_of(a, 2 * node + 1) == checksum_of(b, 2 * node + 1)
 }
 
-// The root covers every page: two memories that have the same root have the same pages.
+// The root covers every page: two memories that have the same root have the same pages, unless
+// they're a collision.
 pub proof fn root_covers_every_page(a: [Page], b: [Page]) {
   require a.size == b.size, root_of(a) == root_of(b), not collide(a, b)
   claim a == b
