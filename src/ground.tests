@@ -27,6 +27,13 @@ test "results are accepted in order, and a repaired computer may change its vote
   expect station.results == [5, 6]
 }
 
+test "a computer's open votes are its own, on the commands that aren't settled" {
+  var station = ground_with(3)
+  expect station.vote(1, 0, [5, 6]) == 0 and station.vote(2, 0, [5, 666, 7]) == 1
+  expect station.open_votes(0).is_empty() and station.open_votes(1) == [(1, 6)]
+  expect station.open_votes(2).sorted() == [(1, 666), (2, 7)]
+}
+
 test "votes on commands that were never issued are ignored" {
   var station = ground_with(1)
   first = each(-5, 1, Int.max_value())

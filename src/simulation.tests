@@ -76,6 +76,15 @@ test "a repaired computer counts as damaged while its wrong vote can still win" 
   expect flight.faults.excess[0].first == tick and not flight.faults.is_damaged[0]
 }
 
+// The other three disagree, so A's right votes stay open.
+test "a repaired computer whose open votes are right doesn't count as damaged" {
+  config = Config { page_count: 1, checkpoint_every: 8, restart_every: 200 }
+  flips = [flip(1, 1, 0, 0), flip(1, 2, 0, 1), flip(1, 3, 0, 2), flip(200, 0, 0, 3)]
+  flight = flown(Scenario { ..quiet_but_for(flips), config }, 390)
+  expect flight.recoveries[0].rejoined is not none and not flight.station.open_votes(0).is_empty()
+  expect flight.faults.is_damaged == [false, true, true, true]
+}
+
 test "a page with no good copy stops the rotation" {
   flight = flown(quiet_but_for(List.filled_by(4, id => flip(0, id, 0, id))), 900)
   expect flight.recoveries == [Recovery { computer: 0, began: 100 }]
