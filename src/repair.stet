@@ -77,6 +77,7 @@ pub fn Repair.questions(self) -> List<Question> {
 pub fn Repair.accept(edit self, edit own: Memory, given: Answer) {
   proved require @wants_only_damage(own.tree)
   claim @checkpoint == old @checkpoint and @wants_only_damage(own.tree)
+  claim @taken == old @taken or @taken == old @taken + [given]
   claim if (old self).is_idle() { @is_idle() and identical(own, old own) }
 
   // A page is only ever replaced by one that has the checksum that was wanted for it.
@@ -129,6 +130,7 @@ pub fn Repair.accept(edit self, edit own: Memory, given: Answer) {
 pub fn Repair.check(edit self, edit own: Memory) -> Bool {
   proved require @wants_only_damage(own.tree)
   claim @checkpoint == old @checkpoint and @wants_only_damage(own.tree)
+  claim own.pages == old own.pages and @taken == old @taken
   claim if result { root_of(own.pages) == @checkpoint.root }
   claim if result and own.is_rolled_back() and own.has_right_pages() { own.is_sound() }
 
