@@ -32,29 +32,52 @@ and `tmp/main --help` lists the options. This run flips three chosen bits (TICK:
       wrong checkpoints restored     0
 
 A checkpoint is named by the number of commands before it. *Excess faults* are the ticks at which
-more than one computer is damaged. The design promises no right answers then, though it usually
-pulls through. The last two totals say whether it did, judged against a memory that's never damaged.
+more than one computer is damaged, or still has a wrong vote standing from when it was. The design
+promises no right answers then, though it usually pulls through. The last two totals say whether it
+did, judged against a memory that's never damaged.
 
 A million ticks take about two seconds, and each of `--pages` takes about 700 bytes. The exit code
 is 0 after any simulation, and 2 for a bad option.
 
 ## What's proved
-- **No two computers are ever recovering at once,** whichever messages are lost, late or reordered.
+*Right* means what src/ideal.stet says that an undamaged computer would hold.
+
+Of every flight, whichever messages are lost, late or reordered:
+- **No two computers are ever recovering at once.**
+- **If bits flip in only one computer, no wrong result is ever accepted,** however many flip.
+- **Every computer executes the ground's commands, each once and in order.** Only a recovery's
+  rollback goes back, and the replay takes up from just there.
+- **Each accepted result was sent by two different computers, as their vote on that command.** It's
+  then final, and the next result waits only while no two of the votes on it agree.
+- The count of wrong results is 0 exactly when every accepted result is right.
+
+Of each computer:
 - **A checkpoint is trusted exactly when two different peers vouch for it,** and a recovery takes up
-  only a trusted one. A computer's own word doesn't count.
+  only a trusted one. A computer's own word doesn't count, nor does a status that's known to be from
+  before its sender's last recovery.
 - **A recovering computer casts no vote and vouches for nothing.** It rejoins only after its pages,
   hashed afresh, have given that checkpoint's root, and it has then executed as many commands as the
-  ground has announced to it since the restart.
-- A fetched page replaces one only if it has the checksum that the repair wanted for that page.
-- A command's ballot has a winner exactly when two computers agree.
+  ground has announced to it since the restart. It keeps no result from before the check.
+- **The root covers every page,** so two memories that have the same root have the same pages. †
+- **A repair replaces only a page that failed its check, and only with the checkpoint's own page,**
+  whatever the peers send. †
+- **After a check against a right root, its votes are right, and so is each checkpoint that it
+  vouches for,** until a bit flips or its next check begins. †
+
+† Unless the pages or answers involved are a collision of SHA-256. The checksums are proved to be
+SHA-256 of the whole page, or of both children.
+
+The proofs say that nothing wrong happens, and not that anything gets done. Indexes and arithmetic
+are checked at run time, and the program isn't proved never to panic.
 
 ## What's only tested
-- That the tree covers every page, that the wanted checksums lead back to the trusted root, and that
-  exactly the damaged pages are fetched. SHA-256 is assumed to have no collisions.
-- That rollback and replay give the right memory, and that votes and vouchers are filed under the
-  right computer and command.
-- That recoveries finish, and right results keep coming, with one computer damaged, silent or lying.
-- That the report leaves out no tick of excess faults, and is the same for the same options.
+- That recoveries finish, and results keep coming, with one computer damaged, silent or lying. That
+  includes which trusted checkpoint is chosen, and that a peer's answers lead to every damaged page.
+- That results and checkpoints stay right when several computers are damaged one after another, with
+  no excess faults, or when one lies outright.
+- That the report leaves out no tick of excess faults. A tick is proved to be recorded exactly when
+  two computers are marked as damaged, but the marking and the printing are only tested.
+- The rest of the report, that it's the same for the same options, and that restarts are on time.
 
 ## Where things are
 Each computer's rules are in src/computer.stet, which builds on rotation, trust, repair, memory and
