@@ -55,6 +55,19 @@ test "every wrong checkpoint and every wrong result is counted" {
   expect on_damaged_counters > 1 and flight.wrong_results() == on_damaged_counters
 }
 
+// Another computer gets A's very damage one tick after A has rejoined. It's so far behind that it
+// has yet to vote on a command that A got wrong before its restart.
+test "a wrong vote from before a finished recovery can't be seconded" {
+  (seed, drop_chance, command_every, tick, second) =
+    each((u64(192), 0.7, 2, 319, 3), (u64(3968), 0.7, 2, 294, 2), (u64(9315), 0.75, 4, 285, 2))
+  config = Config { page_count: 1, checkpoint_every: 16, restart_every: 250 }
+  flips = [flip(0, 0, 0, 0), flip(tick, second, 0, 0)]
+  scenario = Scenario { seed, config, command_every, drop_chance, flip_chance: 0.0, flips }
+  flight = flown(scenario, tick + 200)
+  expect flight.recoveries[0].rejoined == tick - 1 and flight.recoveries[0].repaired == [0]
+  expect flight.wrong_results() == 0 and flight.faults.excess.is_empty()
+}
+
 // B gets A's very damage just after A's pages are repaired. It's so far behind that it then seconds
 // a wrong vote that A cast before its restart.
 test "a repaired computer counts as damaged while its wrong vote can still win" {
