@@ -150,3 +150,31 @@ test "whatever the damage, no tick of excess faults is left out" (
     expect flight.wrong_results() == 0 and flight.wrong_checkpoints == 0
   }
 }
+
+// Many flips in one page of each of these computers, during the first 600 ticks.
+fn battering(seed: u64, victims: [Int]) -> List<Flip> {
+  var rng = random.new(seed), flips = List<Flip>()
+  for id in victims {
+    for _ in 0..40 { flips.push(flip(rng.below(600), id, 0, rng.below(512))) }
+  }
+
+  flips
+}
+
+// Damage in three computers holds results up, so that wrong votes stay open for a long time.
+test "a computer that has been repaired and has rejoined has no wrong vote standing" (
+  seed: u64,
+  loss: Level,
+  spared: Id,
+) {
+  flips = battering(seed, [0, 1, 2, 3].filter(id => id != spared))
+  var flight =
+    Simulation.new(Scenario { ..quiet_but_for(flips), seed, drop_chance: F64(loss) / 10.0 })
+  for _ in 0..1200 {
+    flight.run(1)
+    for each in flight.craft.computers {
+      if each.is_recovering() or flight.has_bad_pages[each.id] { continue }
+      expect not flight.has_wrong_open_vote(each.id)
+    }
+  }
+}
