@@ -7,8 +7,9 @@
   ground to step in.
 - **What counts as an excess fault?** Here, more than one computer holding damage at once. A
   computer that is only away for its restart isn't counted, since four can spare one that's away
-  and one that's damaged. A repaired one is counted for as long as the ground holds a wrong vote of
-  its on an open command, since another computer that gets the same damage could second it.
+  and one that's damaged. One whose pages have been repaired is counted for as long as the ground
+  holds a wrong vote of its, since another computer that gets the same damage could second it. That
+  ends when the ground hears of its restart, and so always before it rejoins.
 - **Who puts the commands in order?** Here the ground numbers them, sends them again when asked, and
   is never wrong. The computers agree on checkpoints and vote on results, but not on the order.
 
@@ -22,7 +23,8 @@
 
 ## Other rules
 - A command adds to one of a page's sixteen 32-bit counters. Its result is the counter's new value.
-- The ground accepts results in order, each once two computers have voted for it.
+- The ground accepts results in order, each once two computers have voted for it. When it hears that
+  a computer has restarted, it withdraws that computer's open votes, and the replay casts them again.
 - Bits flip only in the working pages, and so in any checkpoint that still shares the page. The
   checksums, the saved old pages, the protocol's own state and the messages aren't corrupted.
 - A computer doesn't look for damage between restarts. One that finds itself disagreeing with its
@@ -36,7 +38,7 @@
   peers, and for the newest that any has agreed on to be trusted, before it makes do with another.
 - A computer counts as damaged from a flip until its pages next match a right checkpoint, even if a
   second flip happens to undo the first, and after that until its wrong votes are settled or
-  replaced.
+  withdrawn.
 - "Pages repaired" counts pages fetched from peers. Damage that the rollback to the checkpoint
   happens to undo isn't counted.
 - During excess faults, two computers with the same damage can get a wrong result accepted or a

@@ -118,6 +118,10 @@ pub fn Computer.is_recovering(self) -> Bool { @phase is not :working }
 
 pub fn Computer.recoveries(self) -> Int { @rotation.finished[@id] }
 
+pub fn Computer.restarts(self) -> Int {
+  @recoveries() + if @is_recovering() { 1 } else { 0 }
+}
+
 pub fn Computer.flip(edit self, page_number: Size, bit: Bit) { @memory.flip(page_number, bit) }
 
 // Does one tick's work. Nothing else moves a computer from one phase to the next.
@@ -291,8 +295,10 @@ pub fn Computer.receive_uplink(edit self, uplink: Uplink) {
   claim identical(@phase, old @phase)
 
   // No announced command is forgotten, even if uplinks arrive out of order.
-  claim if @phase is not :booting(_) {
-    @issued is some(count) and count >= uplink.issued and count >= (old @issued else 0)
+  claim if @phase is not :booting(_) and uplink.restarts == @restarts() {
+    @issued == max(uplink.issued, old @issued else 0)
+  } else {
+    @issued == old @issued
   }
 
   // It takes up only the ground's commands, each under its own number.
@@ -304,7 +310,8 @@ pub fn Computer.receive_uplink(edit self, uplink: Uplink) {
 
   claim identical(@memory, old @memory) and @results == old @results
 
-  if @phase is :booting(_) { return }
+  // Only a reply that knows of the restart shows that the ground has withdrawn the earlier votes.
+  if @phase is :booting(_) or uplink.restarts != @restarts() { return }
   @issued = max(@issued else 0, uplink.issued)
   @settled = max(@settled, uplink.settled)
   for offset, command in uplink.commands {
@@ -388,7 +395,13 @@ pub fn Computer.downlink(self) -> Downlink? {
   if @phase is :booting(_) { return none }
   count = if @is_recovering() { 0 } else { min(@results.size, ground.batch_size) }
   votes = List.filled_by(count, offset => @results[offset])
-  Downlink { from: @id, next_command: @next_command(), first_vote: @first_vote(), votes }
+  Downlink {
+    from: @id,
+    restarts: @restarts(),
+    next_command: @next_command(),
+    first_vote: @first_vote(),
+    votes,
+  }
 }
 
 // What to tell the peers at a heartbeat. A repair's open questions go to each peer in turn, which

@@ -215,7 +215,14 @@ fn right_checkpoint(sequence: Int) -> Checkpoint {
 // Sends every command that's been issued.
 fn Computer.send_commands(edit self, issued: Size, settled: Int = 0) {
   commands = List.filled(issued, add_one)
-  @receive_uplink(Uplink { to: @id, first_command: 0, commands, issued, settled })
+  @receive_uplink(Uplink {
+    to: @id,
+    restarts: @restarts(),
+    first_command: 0,
+    commands,
+    issued,
+    settled,
+  })
 }
 
 fn Computer.send_status(
@@ -256,7 +263,8 @@ test "the votes after rejoining are the replay's, and none from before the resta
 
   alone.send_commands(6)
   expect alone.step(120) == :rejoined
-  expect alone.downlink() == Downlink { from: 0, next_command: 6, first_vote: 4, votes: [5, 6] }
+  expect alone.downlink()
+    == Downlink { from: 0, restarts: 1, next_command: 6, first_vote: 4, votes: [5, 6] }
 }
 
 test "a status from before a peer's last recovery vouches for nothing" {
@@ -332,6 +340,19 @@ test "what the ground said before a restart, or while it booted, doesn't end a r
   for peer in 1..4 { alone.send_status(peer, [0]) }
   for now in 111..120 { _ = alone.step(now) }
   expect alone.phase is :replaying
+}
+
+test "a recovery ends only once the ground is known to have heard of the restart" {
+  var alone = Computer.new(0, small)
+  alone.reboot()
+  for peer in 1..4 { alone.send_status(peer, [0]) }
+  late = Uplink { to: 0, restarts: 0, first_command: 0, commands: [], issued: 0, settled: 0 }
+  alone.receive_uplink(late)
+  for now in 111..120 { _ = alone.step(now) }
+  expect alone.phase is :replaying and alone.downlink()?.restarts == 1
+
+  alone.receive_uplink(Uplink { ..late, restarts: 1 })
+  expect alone.step(120) == :rejoined
 }
 
 test "a letter in a computer's own name is ignored" {

@@ -9,6 +9,7 @@ pub const batch_size = 64  // the most commands or votes in one message
 // From a computer to the ground.
 pub data Downlink {
   from: Id,
+  restarts: Int = 0,  // how many the sender has begun
   next_command: Int,  // the first that it lacks
   first_vote: Int,    // the command that votes[0] is for
   votes: List<u32>,
@@ -27,6 +28,7 @@ pub spec fn Downlink.is_right(self, page_count: Size, commands: [Command]) -> Bo
 // The ground's reply.
 pub data Uplink {
   to: Id,
+  restarts: Int = 0,  // as in the message that it answers
   first_command: Int,
   commands: List<Command>,
   issued: Int,   // how many commands there are so far
@@ -46,6 +48,7 @@ pub type Ground {
   pub readonly commands: List<Command> = [],
   pub readonly results: List<u32> = [],
   ballots: Map<Int, Ballot> = Map(),  // each computer's latest vote on each unsettled command
+  pub readonly restarts: [Int; crew.size] = [0; crew.size],  // the most that each has reported
   pub readonly heard: ProofOnly<List<Downlink>> = proof_only([]),  // every message so far
 }
   claim @results.size <= @commands.size
@@ -53,9 +56,9 @@ pub type Ground {
   // Two different computers sent each accepted result, as their vote on that very command.
   claim every number, value in @results { is_seconded(@heard, number, value) }
 
-  // A vote is filed under its own computer and command.
+  // A vote is filed under its own computer and command, and is from since that computer's restart.
   claim every number, ballot in @ballots {
-    number < @commands.size and is_filed_truly(@heard, number, ballot)
+    number < @commands.size and is_filed_truly(@heard, @restarts, number, ballot)
   }
 
   // An accepted result is final, and a command keeps its number.
@@ -75,9 +78,18 @@ pub spec fn is_seconded(heard: [Downlink], number: Int, value: u32) -> Bool {
   }
 }
 
-spec fn is_filed_truly(heard: [Downlink], number: Int, ballot: Ballot) -> Bool {
+spec fn is_filed_truly(
+  heard: [Downlink],
+  restarts: [Int; crew.size],
+  number: Int,
+  ballot: Ballot,
+) -> Bool {
   every id, vote in ballot {
-    if vote is some(value) { has_voted(heard, id, number, value) }
+    if vote is some(value) {
+      any message in heard {
+        message.from == id and message.restarts == restarts[id] and message.vote_on(number) == value
+      }
+    }
   }
 }
 
@@ -133,18 +145,39 @@ fn winner(ballot: Ballot) -> u32? {
 
 spec fn Ground.vote_of(self, id: Id, number: Int) -> u32? { (try @ballots.get(number))[id] }
 
+// A vote from before a restart may have come from damaged pages. If it were left standing, a
+// computer that got the same damage later could second it. The replay casts it again.
+fn Ground.note_restart(edit self, id: Id, restarts: Int) {
+  @restarts[id] = restarts
+  for _, edit ballot in @ballots { ballot[id] = none }
+}
+
 pub fn Ground.receive(edit self, message: Downlink) -> Uplink {
   claim @heard == old @heard + [message] and @commands == old @commands
 
-  // No vote on an open command is lost, and the next result is held up only for want of a second.
+  claim every id in 0..4 {
+    @restarts[id]
+      == if id == message.from {
+        max(old @restarts[id], message.restarts)
+      } else {
+        old @restarts[id]
+      }
+  }
+
+  // Only its own computer's restart withdraws a vote on an open command, and the next result is
+  // held up only for want of a second.
   claim every number in @results.size..@commands.size {
     every id in 0..4 {
       @vote_of(id, number)
-        == if id == message.from and message.vote_on(number) is some(vote) {
-          vote
-        } else {
-          (old self).vote_of(id, number)
-        }
+        == if id == message.from
+            and message.restarts == @restarts[id]
+            and message.vote_on(number) is some(vote) {
+              vote
+            } else if @restarts[id] > (old @restarts)[id] {
+              none
+            } else {
+              (old self).vote_of(id, number)
+            }
     }
   }
 
@@ -156,18 +189,24 @@ pub fn Ground.receive(edit self, message: Downlink) -> Uplink {
   }
 
   // The reply tells the truth.
-  claim result.to == message.from and result.quotes(@commands)
+  claim result.to == message.from and result.restarts == message.restarts
+  claim result.quotes(@commands)
   claim result.issued == @commands.size and result.settled == @results.size
 
   @heard = proof_only(@heard + [message])
-  for offset, vote in message.votes {
+  if message.restarts > @restarts[message.from] { @note_restart(message.from, message.restarts) }
+
+  // A message from before its sender's restart may have been overtaken.
+  votes = if message.restarts == @restarts[message.from] { message.votes[..] } else { [] }
+  spec standing = self
+  for offset, vote in votes {
     invariant every each in @results.size..@commands.size {
       every id in 0..4 {
         @vote_of(id, each)
           == if id == message.from and 0 <= each - message.first_vote < offset {
             message.vote_on(each)
           } else {
-            (old self).vote_of(id, each)
+            standing.vote_of(id, each)
           }
       }
     }
@@ -194,6 +233,7 @@ pub fn Ground.receive(edit self, message: Downlink) -> Uplink {
 
   Uplink {
     to: message.from,
+    restarts: message.restarts,
     first_command: message.next_command,
     commands: copy missing.first_items(batch_size),
     issued: @commands.size,

@@ -5,8 +5,14 @@ fn ground_with(count: Int) -> Ground {
 }
 
 // Returns how many commands are settled afterward.
-fn Ground.vote(edit self, from: Id, first_vote: Int, take votes: List<u32>) -> Int {
-  @receive(Downlink { from, next_command: 0, first_vote, votes }).settled
+fn Ground.vote(
+  edit self,
+  from: Id,
+  first_vote: Int,
+  take votes: List<u32>,
+  restarts: Int = 0,
+) -> Int {
+  @receive(Downlink { from, restarts, next_command: 0, first_vote, votes }).settled
 }
 
 test "a result needs two computers, and a wrong vote is outvoted" {
@@ -32,6 +38,16 @@ test "a computer's open votes are its own, on the commands that aren't settled" 
   expect station.vote(1, 0, [5, 6]) == 0 and station.vote(2, 0, [5, 666, 7]) == 1
   expect station.open_votes(0).is_empty() and station.open_votes(1) == [(1, 6)]
   expect station.open_votes(2).sorted() == [(1, 666), (2, 7)]
+}
+
+test "a restart withdraws that computer's open votes, and a late message doesn't bring them back" {
+  var station = ground_with(2)
+  expect station.vote(0, 0, [666, 6]) == 0 and station.vote(1, 0, [5, 6]) == 0
+  expect station.vote(0, 0, [], restarts: 1) == 0
+  expect station.vote(0, 0, [666, 6]) == 0  // This one was delayed.
+  expect station.vote(2, 0, [666]) == 0 and station.open_votes(0).is_empty()
+
+  expect station.vote(0, 0, [5, 6], restarts: 1) == 2 and station.results == [5, 6]
 }
 
 test "votes on commands that were never issued are ignored" {

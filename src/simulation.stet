@@ -169,8 +169,8 @@ fn Simulation.irradiate(edit self) {
   }
 }
 
-// A wrong vote outlasts the repair of the pages that it came from, and another computer may yet
-// second it. None is still on its way by then, since booting takes longer than any message.
+// A wrong vote stands until the ground hears of the restart, which may be after the pages have been
+// repaired. None is still on its way by then, since booting takes longer than any message.
 fn Simulation.observe_faults(edit self) {
   for id in 0..crew.size {
     @faults.mark(id, @has_bad_pages[id] or (@faults.is_damaged[id] and @has_wrong_open_vote(id)))

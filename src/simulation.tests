@@ -55,28 +55,43 @@ test "every wrong checkpoint and every wrong result is counted" {
   expect on_damaged_counters > 1 and flight.wrong_results() == on_damaged_counters
 }
 
-// Another computer gets A's very damage one tick after A has rejoined. It's so far behind that it
-// has yet to vote on a command that A got wrong before its restart.
+// A is damaged from the start, and at `tick` a second computer gets the very same damage.
+fn same_damage_twice(
+  seed: u64,
+  drop_chance: Chance,
+  command_every: Interval,
+  tick: Size,
+  second: Id,
+) -> Scenario {
+  config = Config { page_count: 1, checkpoint_every: 16, restart_every: 250 }
+  flips = [flip(0, 0, 0, 0), flip(tick, second, 0, 0)]
+  Scenario { seed, config, command_every, drop_chance, flip_chance: 0.0, flips }
+}
+
+// The second is hit one tick after A has rejoined. It's so far behind that it has yet to vote on a
+// command that A got wrong before its restart.
 test "a wrong vote from before a finished recovery can't be seconded" {
   (seed, drop_chance, command_every, tick, second) =
     each((u64(192), 0.7, 2, 319, 3), (u64(3968), 0.7, 2, 294, 2), (u64(9315), 0.75, 4, 285, 2))
-  config = Config { page_count: 1, checkpoint_every: 16, restart_every: 250 }
-  flips = [flip(0, 0, 0, 0), flip(tick, second, 0, 0)]
-  scenario = Scenario { seed, config, command_every, drop_chance, flip_chance: 0.0, flips }
-  flight = flown(scenario, tick + 200)
+  flight = flown(same_damage_twice(seed, drop_chance, command_every, tick, second), tick + 200)
   expect flight.recoveries[0].rejoined == tick - 1 and flight.recoveries[0].repaired == [0]
   expect flight.wrong_results() == 0 and flight.faults.excess.is_empty()
 }
 
-// B gets A's very damage just after A's pages are repaired. It's so far behind that it then seconds
-// a wrong vote that A cast before its restart.
-test "a repaired computer counts as damaged while its wrong vote can still win" {
+// Here A is still replaying when B is hit.
+test "a wrong vote can't be seconded once the ground has heard of the restart" {
   (seed, drop_chance, tick) =
     each((u64(890), 0.6, 284), (u64(1158), 0.6, 274), (u64(172), 0.75, 336))
-  config = Config { page_count: 1, checkpoint_every: 16, restart_every: 250 }
-  flips = [flip(0, 0, 0, 0), flip(tick, 1, 0, 0)]
-  var flight =
-    flown(Scenario { seed, config, command_every: 1, drop_chance, flip_chance: 0.0, flips }, tick)
+  flight = flown(same_damage_twice(seed, drop_chance, 1, tick, 1), tick + 500)
+  expect flight.recoveries[0].repaired == [0] and flight.wrong_results() == 0
+}
+
+// A's pages have been repaired when B is hit, but all that it has sent the ground since its restart
+// has been lost.
+test "a repaired computer counts as damaged while its wrong vote can still win" {
+  tick = 300
+  var flight = flown(same_damage_twice(56198, 0.75, 1, tick, 1), tick)
+  expect flight.station.restarts[0] == 0
   expect flight.recoveries[0].repaired == [0] and flight.recoveries[0].checkpoint is not none
 
   for now in tick..tick + 500 {
