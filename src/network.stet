@@ -47,3 +47,18 @@ test "a message that isn't dropped arrives once, from 1 to 5 ticks later" {
   expect wire.sent == 1000 and 200 < wire.dropped < 300
   expect arrived.size == 1000 - wire.dropped and Set.of(arrived).size == arrived.size
 }
+
+// A link that looked through all its messages for each one that arrives would take many minutes.
+test "a burst of any size arrives promptly, and those of each tick in the order sent" {
+  count = each(0, 1, 1000, 1_000_000)
+  var wire = link<Int>(0.0, random.new(1)), total = 0
+  for number in 0..count { wire.send(0, number) }
+  for now in 1..=5 {
+    var arrived = List<Int>()
+    while wire.receive(now) is some(number) { arrived.push(number) }
+    expect arrived.is_sorted()
+    total += arrived.size
+  }
+
+  expect total == count
+}
