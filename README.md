@@ -36,7 +36,7 @@ more than one computer is damaged, or still has a wrong vote standing from when 
 promises no right answers then, though it usually pulls through. The last two totals say whether it
 did, judged against a memory that's never damaged.
 
-A million ticks take about two seconds, and each of `--pages` takes about 700 bytes. The exit code
+A million ticks take about three seconds, and each of `--pages` takes about 700 bytes. The exit code
 is 0 after any simulation, and 2 for a bad option.
 
 ## What's proved

@@ -27,17 +27,30 @@ pub fn Link.send(edit self, now: Int, take message: T) {
   }
 }
 
-// Takes the next message that has arrived.
-pub fn Link.receive(edit self, now: Int) -> T? {
-  position = try @in_flight.find_where(packet => packet.due <= now)
-  @in_flight.remove(position).message
+spec fn is_among<T>(packet: Packet<T>, packets: [Packet<T>]) -> Bool {
+  any other in packets { identical(other, packet) }
+}
+
+// Takes all that has arrived, in the order that it was sent.
+pub fn Link.arrivals(edit self, now: Int) -> List<Packet<T>> {
+  // It makes nothing up.
+  claim every packet in result { is_among(packet, old @in_flight) }
+  claim every packet in @in_flight { is_among(packet, old @in_flight) }
+
+  var arrived = List<Packet<T>>()
+  for packet in take replace(edit @in_flight, []) {
+    if packet.due <= now { arrived.push(packet) } else { @in_flight.push(packet) }
+  }
+
+  arrived
 }
 
 test "a message that isn't dropped arrives once, from 1 to 5 ticks later" {
   var wire = link<Int>(0.25, random.new(1)), delays = Set<Int>(), arrived = List<Int>()
   for now in 0..1005 {
     if now < 1000 { wire.send(now, now) }
-    while wire.receive(now) is some(sent_at) {
+    for packet in wire.arrivals(now) {
+      sent_at = packet.message
       delays.add(now - sent_at)
       arrived.push(sent_at)
     }
@@ -54,8 +67,7 @@ test "a burst of any size arrives promptly, and those of each tick in the order 
   var wire = link<Int>(0.0, random.new(1)), total = 0
   for number in 0..count { wire.send(0, number) }
   for now in 1..=5 {
-    var arrived = List<Int>()
-    while wire.receive(now) is some(number) { arrived.push(number) }
+    arrived = wire.arrivals(now).map(packet => packet.message)
     expect arrived.is_sorted()
     total += arrived.size
   }

@@ -113,17 +113,64 @@ pub fn Satellite.tick(edit self, now: Size, edit station: Ground) -> List<(Id, E
     }
   }
 
-  while @downlink.receive(now) is some(message) { @uplink.send(now, station.receive(message)) }
-  while @uplink.receive(now) is some(message) { @computers[message.to].receive_uplink(message) }
-  while @bus.receive(now) is some(letter) { @deliver(now, letter) }
+  @deliver_downlinks(now, edit station)
+  @deliver_uplinks(now)
+  @deliver_letters(now)
 
   var events = List<(Id, Event)>()
   for id in 0..crew.size {
-    if @computers[id].step(now) is some(event) { events.push((id, event)) }
+    if @step_computer(now, id) is some(event) { events.push((id, event)) }
     if now % heartbeat_ticks == 0 { @send_heartbeat(now, id) }
   }
 
   events
+}
+
+// Whether all that was true of the satellite before, about these commands, is still true.
+spec fn Satellite.keeps(self, before: Satellite, commands: [Command]) -> Bool {
+  @hit == before.hit
+    and if before.follows(commands) {
+      @follows(commands) and every faulty in 0..4 {
+        if before.withstands(faulty, commands) { @withstands(faulty, commands) }
+      }
+    }
+}
+
+fn Satellite.deliver_downlinks(edit self, now: Size, edit station: Ground) {
+  claim station.commands == old station.commands and @keeps(old self, station.commands)
+  claim every faulty in 0..4 {
+    if (old self).withstands(faulty, station.commands)
+        and (old station).has_heard_right_but_for(faulty, @page_count()) {
+      station.has_heard_right_but_for(faulty, @page_count())
+    }
+  }
+
+  for packet in @downlink.arrivals(now) { @uplink.send(now, station.receive(packet.message)) }
+}
+
+fn Satellite.deliver_uplinks(edit self, now: Size) {
+  claim every commands: List<Command> { @keeps(old self, commands) }
+
+  for packet in @uplink.arrivals(now) {
+    @computers[packet.message.to].receive_uplink(packet.message)
+  }
+}
+
+fn Satellite.deliver_letters(edit self, now: Size) {
+  claim every commands: List<Command> { @keeps(old self, commands) }
+
+  arrived = @bus.arrivals(now)
+  for packet in arrived {
+    invariant every each in arrived { is_truthful(each.message, @computers) }
+
+    @deliver(now, packet.message)
+  }
+}
+
+fn Satellite.step_computer(edit self, now: Size, id: Id) -> Event? {
+  claim every commands: List<Command> { @keeps(old self, commands) }
+
+  @computers[id].step(now)
 }
 
 fn Satellite.deliver(edit self, now: Size, letter: Letter) {

@@ -17,7 +17,8 @@ expect_line '^  A +250 .* 123456$'
 expect_line '^  pages repaired +1$'
 
 # A recovery that has some 55,000 pages to fetch. This takes a few seconds.
-timeout 60 "$PROGRAM" --ticks 64500 --restart-every 64000 --pages 262144 --flip-chance 1 > out
+timeout 60 "$PROGRAM" --ticks 64500 --restart-every 64000 --pages 262144 --flip-chance 1 \
+  --command-every 64 > out
 expect_line '^  pages repaired +5[0-9]{4}$'
 
 # Heavy damage and loss. With these seeds the rotation once stopped for good, after a recovery had
