@@ -113,6 +113,20 @@ test "a repaired computer whose open votes are right doesn't count as damaged" {
   expect flight.faults.is_damaged == [false, true, true, true]
 }
 
+// Each flight has a recovery that hears too little, goes back to an old checkpoint and is then
+// damaged. Only one peer is left to vouch for the newer one that the next computer had agreed on.
+test "two damaged computers don't stop the rotation while two peers vouch for an older checkpoint" {
+  (seed, command_every, checkpoint_every, flips) = each(
+    (u64(7330), 8, 2, [flip(70, 3, 0, 326), flip(378, 0, 0, 509)]),
+    (u64(10741), 16, 1, [flip(171, 3, 3, 157), flip(398, 0, 1, 436)]),
+  )
+
+  config = Config { page_count: 4, checkpoint_every, restart_every: 250 }
+  flight =
+    flown(Scenario { seed, config, command_every, drop_chance: 0.7, flip_chance: 0.0, flips }, 3000)
+  expect flight.recoveries.size >= 8 and flight.faults.is_damaged == [false; 4]
+}
+
 test "a page with no good copy stops the rotation" {
   flight = flown(quiet_but_for(List.filled_by(4, id => flip(0, id, 0, id))), 900)
   expect flight.recoveries == [Recovery { computer: 0, began: 100 }]
