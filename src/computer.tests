@@ -421,3 +421,29 @@ test "a computer that lies to everyone doesn't mislead the other three" (seed: u
     expect bench.computers[id].memory.pages[1..] == pages.at_launch(4)[1..]
   }
 }
+
+// For a while one computer after another goes unheard, and two are hit, most often just as they're
+// about to replay. Their damage is never the same, so no wrong checkpoint is trusted.
+test "with two damaged computers, the rotation goes on once letters get through again" (
+  seed: u64,
+  victim: Id,
+) {
+  var bench = Bench.new(), rng = random.new(seed)
+  victims = [victim, (victim + rng.between(1, 3)) % 4]
+  for now in 0..1500 {
+    if now % 150 == 0 { bench.silenced = [rng.below(4)] }
+    if now % 5 == 0 { bench.issue(1) }
+    for id in victims {
+      chance = if bench.computers[id].phase is :replaying { 0.5 } else { 0.01 }
+      if rng.chance(chance) { bench.computers[id].flip(0, 32 * (1 + id) + rng.below(32)) }
+    }
+
+    bench.run(1)
+  }
+
+  bench.silenced = []
+  bench.run(1000)
+  for each in bench.computers {
+    expect each.recoveries() >= 6 and each.memory.pages == flawless(300).pages
+  }
+}
