@@ -36,6 +36,9 @@
 - A checkpoint is vouched for only once the ground has accepted the results before it.
 - A recovery takes the newest trusted checkpoint. It waits up to 100 ticks to hear from all three
   peers, and for the newest that any has agreed on to be trusted, before it makes do with another.
+  That may be any that it hasn't dropped, even one from before its own last agreed checkpoint.
+- A working computer drops only the checkpoints from before everyone's last agreed one, and drops
+  none from when a restart is due until it hears that the recovery has finished.
 - A computer counts as damaged from a flip until its pages next match a right checkpoint, even if a
   second flip happens to undo the first, and after that until its wrong votes are settled or
   withdrawn.

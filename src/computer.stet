@@ -171,13 +171,14 @@ pub fn Computer.step(edit self, now: Int) -> Event? {
 
   match @phase {
     :working => {
-      if @rotation.is_due(now, @config.restart_every) and @rotation.is_my_turn() {
+      if @rotation.is_due(@id, now, @config.restart_every) and @rotation.is_my_turn() {
         @restart(now)
         return :restarted
       }
 
       @execute_queue()
       @agree_on_checkpoint()
+      @forget_old_checkpoints(now)
     }
     :booting(until) => if now >= until { @phase = :choosing(now + patience_ticks) }
     :choosing(patient_until) => @choose_checkpoint(is_patient: now < patient_until)
@@ -209,8 +210,10 @@ fn Computer.restart(edit self, now: Int) {
 fn Computer.choose_checkpoint(edit self, is_patient: Bool) {
   proved require @phase is :choosing(_)
 
-  // Peers may have dropped the checkpoints from before this computer's last agreed one.
-  checkpoint = @vouchers.newest_trusted(each => each.sequence >= @agreed[@id]) else return
+  // Even one from before its own last agreed checkpoint will do in the end, since the peers that
+  // vouched for that one may have gone back themselves, and then been damaged.
+  checkpoint =
+    @vouchers.newest_trusted(each => each.sequence >= @memory.oldest_sequence()) else return
   is_newest = @vouchers.has_heard_every_peer() and @agreed.all(each => each <= checkpoint.sequence)
   if is_patient and not is_newest { return }
   @agreed[@id] = checkpoint.sequence
@@ -285,6 +288,11 @@ fn Computer.agree_on_checkpoint(edit self) {
   })
 
   if newer is some(checkpoint) { @agreed[@id] = checkpoint.sequence }
+}
+
+fn Computer.forget_old_checkpoints(edit self, now: Int) {
+  // A peer that's recovering may need any checkpoint that this computer has vouched for.
+  if @rotation.is_anyone_due(now, @config.restart_every) { return }
 
   // A computer whose damage has reached its checksums agrees on nothing newer, so its peers keep
   // its last good checkpoint for it.
@@ -377,8 +385,11 @@ pub fn Computer.receive(edit self, letter: Letter) -> Letter? {
 fn Computer.hear_status(edit self, peer: Id, status: Status) {
   // A status from before the peer's last recovery may vouch for what it no longer holds.
   if status.recoveries < @rotation.finished[peer] { return }
+
+  // Only a recovery takes a peer back to an older checkpoint.
+  has_recovered = status.recoveries > @rotation.finished[peer]
+  @agreed[peer] = if has_recovered { status.agreed } else { max(@agreed[peer], status.agreed) }
   @rotation.hear(peer, status.recoveries)
-  @agreed[peer] = max(@agreed[peer], status.agreed)
   @vouchers.hear(peer, status.vouches_for)
 }
 

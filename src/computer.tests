@@ -308,15 +308,42 @@ test "a recovery waits 100 ticks for the newest agreed checkpoint, and then take
     == :status(Status { recoveries: 0, agreed: 4, vouches_for: [] })
 }
 
-test "a recovery never goes back past the computer's own last agreed checkpoint" {
+test "a recovery goes back past its own last agreed checkpoint only after waiting 100 ticks" {
   var alone = Computer.new(0, small)
   alone.send_commands(8)
   for peer in 1..4 { alone.send_status(peer, [8]) }
   _ = alone.step(0)
   alone.reboot()
   for peer in 1..4 { alone.send_status(peer, [4]) }
+  _ = alone.step(209)
+  expect alone.phase is :choosing(_)
+
+  _ = alone.step(210)
+  expect alone.phase is :reaching(chosen) and chosen == right_checkpoint(4)
+}
+
+test "a recovery never takes a checkpoint that the computer has dropped" {
+  var alone = Computer.new(0, small)
+  alone.send_commands(8)
+  for peer in 1..4 { alone.send_status(peer, [8], agreed: 8) }
+  _ = alone.step(0)
+  alone.reboot()
+  for peer in 1..4 { alone.send_status(peer, [4]) }
   _ = alone.step(300)
   expect alone.phase is :choosing(_)
+}
+
+// Computer 0's restart is due at tick 100, though computer 1 hears nothing of it.
+test "no checkpoint is dropped during a peer's turn, nor afterward the one that it went back to" {
+  var alone = Computer.new(1, small)
+  alone.send_commands(8)
+  for peer in [0, 2, 3] { alone.send_status(peer, [8], agreed: 8) }
+  _ = alone.step(100)
+  expect alone.agreed == [8; 4] and alone.checkpoint_at(0) == right_checkpoint(0)
+
+  alone.send_status(0, [4], recoveries: 1, agreed: 4)
+  _ = alone.step(150)
+  expect alone.checkpoint_at(0) is none and alone.checkpoint_at(4) == right_checkpoint(4)
 }
 
 test "a checkpoint is vouched for only once its results are settled, even if it's agreed" {

@@ -121,6 +121,8 @@ pub fn Memory.flip(edit self, page_number: Size, bit: Bit) {
 
 pub fn Memory.take_snapshot(edit self) { @snapshots.push(Snapshot { sequence: @executed }) }
 
+pub fn Memory.oldest_sequence(self) -> Int { @snapshots[0].sequence }
+
 // The sequences of the last `count` snapshots that aren't after `limit`.
 pub fn Memory.recent_sequences(self, count: Size, limit: Int) -> List<Int> {
   end = @snapshots.partition_point(snapshot => snapshot.sequence <= limit)

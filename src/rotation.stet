@@ -28,11 +28,22 @@ pub fn Rotation.is_my_turn(self) -> Bool {
   @finished[..@me].all(count => count > round) and @finished[@me..].all(count => count >= round)
 }
 
-// True from the tick at which this computer's next restart is scheduled.
-pub fn Rotation.is_due(self, now: Int, restart_every: Int) -> Bool {
+// True from the tick at which a computer's next restart is scheduled, until it's known to have
+// finished. So it's true for the whole of a recovery, even to a peer that hasn't heard of it.
+pub fn Rotation.is_due(self, id: Id, now: Int, restart_every: Int) -> Bool {
   require restart_every >= 1
+  claim result == (now / restart_every > @finished[id] * crew.size + id)
 
-  now / restart_every > @finished[@me] * crew.size + @me
+  // A peer's count may be any number, so it isn't multiplied.
+  (now / restart_every - id).ceil_div(crew.size) > @finished[id]
+}
+
+pub fn Rotation.is_anyone_due(self, now: Int, restart_every: Int) -> Bool {
+  for id in 0..crew.size {
+    if @is_due(id, now, restart_every) { return true }
+  }
+
+  false
 }
 
 pub fn Rotation.finish_turn(edit self) { @finished[@me] += 1 }
@@ -50,7 +61,10 @@ test "the turn goes round in order, once everyone has heard" {
   for turn in 0..9 {
     owner = turn % 4
     expect all.filter(each => each.is_my_turn()).map(each => each.me) == [owner]
-    expect not all[owner].is_due(100 * turn + 99, 100) and all[owner].is_due(100 * turn + 100, 100)
+    expect not all[owner].is_due(owner, 100 * turn + 99, 100)
+    expect all[owner].is_due(owner, 100 * turn + 100, 100)
+    expect all.all(each => not each.is_anyone_due(100 * turn + 99, 100))
+    expect all.all(each => each.is_anyone_due(100 * turn + 100, 100))
 
     all[owner].finish_turn()
     expect not all.any(each => each.is_my_turn())
@@ -64,5 +78,5 @@ test "one peer's false count doesn't stand in for another's" {
   expect not third.is_my_turn()
   third.hear(0, 1)
   third.hear(0, 0)  // This one was delayed.
-  expect third.is_my_turn()
+  expect third.is_my_turn() and third.is_anyone_due(300, 100)
 }
