@@ -48,7 +48,8 @@ Of every flight, whichever messages are lost, late or reordered:
 - **Every computer executes the ground's commands, each once and in order.** Only a recovery's
   rollback goes back, and the replay takes up from just there.
 - **Each accepted result was sent by two different computers, as their vote on that command.** It's
-  then final, and the next result waits only while no two of the votes on it agree.
+  then final, and the next result waits only while no two of the standing votes on it agree.
+- **Once a computer has rejoined, no vote from before its restart is left standing.**
 - The count of wrong results is 0 exactly when every accepted result is right.
 
 Of each computer:

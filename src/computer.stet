@@ -102,6 +102,12 @@ pub spec fn Computer.is_safe_from(self, faulty: Id, commands: [Command]) -> Bool
     and (@phase is not :checking(job) or job.is_idle())
 }
 
+// How many of its restarts it takes the ground to have heard of.
+pub spec fn Computer.acknowledged(self) -> Int {
+  if @phase is :working { return @rotation.finished[@id] }
+  if @issued is none { 0 } else { @rotation.finished[@id] + 1 }
+}
+
 pub fn Computer.new(id: Id, config: Config) -> Computer {
   claim result.is_sound() and result.commands().is_empty()
 
@@ -165,6 +171,10 @@ pub fn Computer.step(edit self, now: Int) -> Event? {
   // A recovery ends only by replaying all that the ground has announced since the restart.
   claim if @phase is :booting(_) and old @phase is :working { @issued is none }
   claim if old @phase is not :working { @issued == old @issued }
+  claim @acknowledged() == (old self).acknowledged() or @acknowledged() == 0
+  claim @recoveries()
+    == (old self).recoveries()
+      + if @phase is :working and old @phase is not :working { 1 } else { 0 }
   claim if @phase is :working and old @phase is not :working {
     old @phase is :replaying and @issued is some(count) and @memory.executed >= count
   }
@@ -316,6 +326,7 @@ pub fn Computer.receive_uplink(edit self, uplink: Uplink) {
     }
   }
 
+  claim @acknowledged() == (old self).acknowledged() or @acknowledged() == uplink.restarts
   claim identical(@memory, old @memory) and @results == old @results
 
   // Only a reply that knows of the restart shows that the ground has withdrawn the earlier votes.
@@ -335,6 +346,9 @@ pub fn Computer.receive(edit self, letter: Letter) -> Letter? {
   } else {
     identical(@phase, old @phase)
   }
+
+  // Nor can one speak for the ground.
+  claim @issued == old @issued and @acknowledged() == (old self).acknowledged()
 
   // Only an answer during a check can touch the memory.
   claim @commands() == (old self).commands() and @results == old @results
@@ -397,6 +411,11 @@ fn Computer.hear_status(edit self, peer: Id, status: Status) {
 pub fn Computer.downlink(self) -> Downlink? {
   // A recovering computer casts no vote.
   claim if result is some(message) and @phase is not :working { message.votes.is_empty() }
+
+  // A vote carries the count of its computer's restarts, so that the next one withdraws it.
+  claim if result is some(message) {
+    message.restarts == @rotation.finished[@id] + if @phase is :working { 0 } else { 1 }
+  }
 
   // A sound computer's every vote is the right result of the command that it's cast for.
   claim if result is some(message) {

@@ -143,7 +143,7 @@ fn winner(ballot: Ballot) -> u32? {
   none
 }
 
-spec fn Ground.vote_of(self, id: Id, number: Int) -> u32? { (try @ballots.get(number))[id] }
+pub spec fn Ground.vote_of(self, id: Id, number: Int) -> u32? { (try @ballots.get(number))[id] }
 
 // A vote from before a restart may have come from damaged pages. If it were left standing, a
 // computer that got the same damage later could second it. The replay casts it again.

@@ -48,6 +48,13 @@ pub spec fn Satellite.follows(self, commands: [Command]) -> Bool {
     and every packet in @uplink.in_flight { packet.message.quotes(commands) }
 }
 
+// Whether the ground, which has heard of these restarts, knows of all that it's taken to.
+pub spec fn Satellite.is_known_to(self, restarts: [Int; crew.size]) -> Bool {
+  (every each in @computers { each.acknowledged() <= restarts[each.id] })
+    and (every id in 0..4 { restarts[id] >= 0 })
+    and every packet in @uplink.in_flight { packet.message.restarts <= restarts[packet.message.to] }
+}
+
 pub spec fn Satellite.page_count(self) -> Size { @computers.first()?.memory.pages.size else 0 }
 
 pub spec fn Satellite.is_only_hit_in(self, faulty: Id) -> Bool {
@@ -68,6 +75,7 @@ pub spec fn Satellite.withstands(self, faulty: Id, commands: [Command]) -> Bool 
 
 pub fn Satellite.new(config: Config, drop_chance: Chance, seed: u64) -> Satellite {
   claim result.follows([]) and result.page_count() == config.page_count
+  claim result.is_known_to([0; crew.size])
   claim every faulty in 0..4 {
     result.is_only_hit_in(faulty) and result.withstands(faulty, [])
   }
@@ -91,6 +99,10 @@ pub fn Satellite.flip(edit self, id: Id, page_number: Size, bit: Bit) {
     if (old self).follows(commands) { @follows(commands) }
   }
 
+  claim every restarts: [Int; crew.size] {
+    if (old self).is_known_to(restarts) { @is_known_to(restarts) }
+  }
+
   claim @hit == old @hit + [id]
   claim every commands: List<Command> {
     if (old self).withstands(id, commands) { @withstands(id, commands) }
@@ -104,6 +116,7 @@ pub fn Satellite.flip(edit self, id: Id, page_number: Size, bit: Bit) {
 pub fn Satellite.tick(edit self, now: Size, edit station: Ground) -> List<(Id, Event)> {
   proved require @follows(station.commands)
   claim station.commands == old station.commands and @follows(station.commands)
+  claim if (old self).is_known_to(old station.restarts) { @is_known_to(station.restarts) }
   claim @hit == old @hit
   claim every faulty in 0..4 {
     if (old self).withstands(faulty, station.commands)
@@ -138,6 +151,7 @@ spec fn Satellite.keeps(self, before: Satellite, commands: [Command]) -> Bool {
 
 fn Satellite.deliver_downlinks(edit self, now: Size, edit station: Ground) {
   claim station.commands == old station.commands and @keeps(old self, station.commands)
+  claim if (old self).is_known_to(old station.restarts) { @is_known_to(station.restarts) }
   claim every faulty in 0..4 {
     if (old self).withstands(faulty, station.commands)
         and (old station).has_heard_right_but_for(faulty, @page_count()) {
@@ -150,6 +164,9 @@ fn Satellite.deliver_downlinks(edit self, now: Size, edit station: Ground) {
 
 fn Satellite.deliver_uplinks(edit self, now: Size) {
   claim every commands: List<Command> { @keeps(old self, commands) }
+  claim every restarts: [Int; crew.size] {
+    if (old self).is_known_to(restarts) { @is_known_to(restarts) }
+  }
 
   for packet in @uplink.arrivals(now) {
     @computers[packet.message.to].receive_uplink(packet.message)
@@ -158,6 +175,9 @@ fn Satellite.deliver_uplinks(edit self, now: Size) {
 
 fn Satellite.deliver_letters(edit self, now: Size) {
   claim every commands: List<Command> { @keeps(old self, commands) }
+  claim every restarts: [Int; crew.size] {
+    if (old self).is_known_to(restarts) { @is_known_to(restarts) }
+  }
 
   arrived = @bus.arrivals(now)
   for packet in arrived {
@@ -169,6 +189,9 @@ fn Satellite.deliver_letters(edit self, now: Size) {
 
 fn Satellite.step_computer(edit self, now: Size, id: Id) -> Event? {
   claim every commands: List<Command> { @keeps(old self, commands) }
+  claim every restarts: [Int; crew.size] {
+    if (old self).is_known_to(restarts) { @is_known_to(restarts) }
+  }
 
   @computers[id].step(now)
 }
@@ -188,6 +211,10 @@ fn Satellite.deliver(edit self, now: Size, letter: Letter) {
 }
 
 fn Satellite.send_heartbeat(edit self, now: Size, id: Id) {
+  claim every restarts: [Int; crew.size] {
+    if (old self).is_known_to(restarts) { @is_known_to(restarts) }
+  }
+
   claim every commands: List<Command> {
     every faulty in 0..4 {
       if @follows(commands) and (old self).withstands(faulty, commands) {

@@ -71,6 +71,9 @@ pub type Simulation {
   claim @craft.follows(@station.commands)
   claim @craft.page_count() == @scenario.config.page_count
 
+  // The ground has heard of a working computer's last restart, and so holds no vote from before it.
+  claim @craft.is_known_to(@station.restarts)
+
   // However many bits flip in one computer, the other three stay sound and outvote it.
   claim every faulty in 0..4 {
     if @craft.is_only_hit_in(faulty) {
@@ -94,6 +97,18 @@ pub proof fn one_fault_does_no_harm(flight: Simulation, faulty: Id) {
 
   // Each result needed a second vote, and all that the other three sent was right.
   flight.station.outvotes(faulty, flight.scenario.config.page_count)
+}
+
+// No vote from before a restart can count once its computer has rejoined.
+pub proof fn old_votes_are_gone(flight: Simulation, id: Id, number: Int) {
+  require flight.craft.computers[id].phase is :working
+  claim if flight.station.vote_of(id, number) is some(value) {
+    any message in flight.station.heard {
+      message.from == id
+        and message.vote_on(number) == value
+        and message.restarts >= flight.craft.computers[id].recoveries()
+    }
+  }
 }
 
 pub fn Simulation.new(scenario: Scenario) -> Simulation {
