@@ -128,13 +128,32 @@ pub fn Computer.restarts(self) -> Int {
   @recoveries() + if @is_recovering() { 1 } else { 0 }
 }
 
-pub fn Computer.flip(edit self, page_number: Size, bit: Bit) { @memory.flip(page_number, bit) }
+pub fn Computer.flip(edit self, page_number: Size, bit: Bit) {
+  claim identical(self, Computer { ..old self, memory: @memory })
+
+  @memory.flip(page_number, bit)
+}
 
 // Does one tick's work. Nothing else moves a computer from one phase to the next.
 pub fn Computer.step(edit self, now: Int) -> Event? {
   // A recovery takes up only a checkpoint that's trusted, and then keeps to it.
   claim if @phase.target() is some(checkpoint) {
     (old @phase).target() == checkpoint or (old @vouchers).trusts(checkpoint)
+  }
+
+  // So does an agreement, and a computer never vouches in a peer's name.
+  claim @agreed[@id] == (old @agreed)[@id] or any list in (old @vouchers).by_peer {
+    any checkpoint in list {
+      checkpoint.sequence == @agreed[@id] and (old @vouchers).trusts(checkpoint)
+    }
+  }
+
+  claim every peer, list in @vouchers.by_peer {
+    if @phase is :booting(_) and old @phase is :working {
+      list.is_empty()
+    } else {
+      list == (old @vouchers).by_peer[peer]
+    }
   }
 
   // Replay begins only when the pages, hashed afresh, give that checkpoint's root.
@@ -328,6 +347,7 @@ pub fn Computer.receive_uplink(edit self, uplink: Uplink) {
 
   claim @acknowledged() == (old self).acknowledged() or @acknowledged() == uplink.restarts
   claim identical(@memory, old @memory) and @results == old @results
+  claim identical(@vouchers, old @vouchers) and @agreed == old @agreed
 
   // Only a reply that knows of the restart shows that the ground has withdrawn the earlier votes.
   if @phase is :booting(_) or uplink.restarts != @restarts() { return }
@@ -347,12 +367,25 @@ pub fn Computer.receive(edit self, letter: Letter) -> Letter? {
     identical(@phase, old @phase)
   }
 
-  // Nor can one speak for the ground.
+  // Nor can one speak for the ground, or for this computer.
+  claim @agreed[@id] == (old @agreed)[@id]
   claim @issued == old @issued and @acknowledged() == (old self).acknowledged()
 
   // Only an answer during a check can touch the memory.
   claim @commands() == (old self).commands() and @results == old @results
-  claim old @phase is :checking(_) or identical(@memory, old @memory)
+  claim (old @phase is :checking(_) and letter.message is :answer(_))
+    or identical(@memory, old @memory)
+
+  // It can only put in the checkpoint's own page, in place of one that failed its check.
+  claim every right: List<pages.Page> {
+    if @phase is :checking(job) and right.size == @page_count() and job.aims_at(right) {
+      every number, page in @memory.pages {
+        page == (old @memory.pages)[number]
+          or (page == right[number]
+            and (old @memory.tree).at(@memory.tree.leaf_of(number)) != pages.checksum(page))
+      }
+    }
+  }
 
   // Nothing that one faulty peer sends can lead it astray.
   claim every commands: List<Command> {
