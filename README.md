@@ -37,7 +37,8 @@ promises no right answers then, though it usually pulls through. The last two to
 did, judged against a memory that's never damaged.
 
 A million ticks take about three seconds, and each of `--pages` takes about 700 bytes. The exit code
-is 0 after any simulation, and 2 for a bad option.
+is 0 after any simulation, 2 for a bad option, 3 if the report can't be written, and 102 if memory
+runs out.
 
 ## What's proved
 *Right* means what src/ideal.stet says that an undamaged computer would hold.
@@ -53,12 +54,12 @@ Of every flight, whichever messages are lost, late or reordered:
 - The count of wrong results is 0 exactly when every accepted result is right.
 
 Of each computer:
-- **A checkpoint is trusted exactly when two different peers vouch for it,** and a recovery takes up
-  only a trusted one. A computer's own word doesn't count, nor does a status that's known to be from
-  before its sender's last recovery.
+- **A checkpoint is trusted exactly when two different peers vouch for it,** and only a trusted one is
+  agreed on or recovered to. A computer's own word doesn't count, nor does a status that's known to
+  be from before its sender's last recovery.
 - **A recovering computer casts no vote and vouches for nothing.** It rejoins only after its pages,
   hashed afresh, have given that checkpoint's root, and it has then executed as many commands as the
-  ground has announced to it since the restart. It keeps no result from before the check.
+  ground has announced to it since hearing of the restart. It keeps no result from before the check.
 - **The root covers every page,** so two memories that have the same root have the same pages. †
 - **A repair replaces only a page that failed its check, and only with the checkpoint's own page,**
   whatever the peers send. †
@@ -74,6 +75,8 @@ are checked at run time, and the program isn't proved never to panic.
 ## What's only tested
 - That recoveries finish, and results keep coming, with one computer damaged, silent or lying. That
   includes which trusted checkpoint is chosen, and that a peer's answers lead to every damaged page.
+- That the rotation goes on with two computers damaged in different ways, and that peers keep the
+  checkpoint that a recovery needs.
 - That results and checkpoints stay right when several computers are damaged one after another, with
   no excess faults, or when one lies outright.
 - That the report leaves out no tick of excess faults. A tick is proved to be recorded exactly when
