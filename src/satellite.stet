@@ -139,7 +139,7 @@ pub fn Satellite.tick(edit self, now: Size, edit station: Ground) -> List<(Id, E
   events
 }
 
-// Whether all that was true of the satellite before, about these commands, is still true.
+// Whether no bit has flipped since `before`, and it still follows and withstands all that it did.
 spec fn Satellite.keeps(self, before: Satellite, commands: [Command]) -> Bool {
   @hit == before.hit
     and if before.follows(commands) {
