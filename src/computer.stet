@@ -477,6 +477,11 @@ pub fn Computer.letters(self, heartbeat: Size) -> List<Letter> {
     }
   }
 
+  // It tells its true count of recoveries, on which the rotation depends.
+  claim every letter in result {
+    if letter.message is :status(status) { status.recoveries == @rotation.finished[@id] }
+  }
+
   // A sound one vouches only for right checkpoints.
   claim every letter in result {
     letter.from == @id and (not @is_sound() or letter.is_right(@page_count(), @memory.history))
