@@ -1,28 +1,7 @@
 # Notes
 
 ## Open questions about the spec
-- **What if a recovery can't finish?** That happens when no peer has a good copy of a page as it was
-  at the chosen checkpoint, when no two peers agree on a checkpoint that the computer can reach, or
-  when so many messages are lost that commands are issued faster than they arrive. The spec says that
-  a restart *never* begins during another's recovery, so the rotation waits for good, and the report
-  says so. A real mission would want the ground to step in.
-- **Should a computer keep the commands that it has executed?** Here a replay asks the ground for
-  them again. After long excess faults the trusted checkpoint is old, so with heavy loss each
-  recovery takes longer than the last, and new damage outruns the repairs. A log on board would be
-  quick, but would be one more thing for radiation to damage.
-- **What counts as an excess fault?** Here, more than one computer holding damage at once. A
-  computer that is only away for its restart isn't counted, since four can spare one that's away
-  and one that's damaged. One whose pages have been repaired is counted for as long as the ground
-  holds a wrong vote of its, since another computer that gets the same damage could second it. That
-  ends when the ground hears of its restart, and so always before it rejoins.
-- **Is a page repaired if nothing was fetched?** Here it isn't. Damage that the rollback to the
-  checkpoint happens to undo is mended, but the report doesn't list or count that page.
-- **What can radiation hit?** Here only the working pages, and so any checkpoint that still shares
-  the page. The checksums, the saved old pages, the protocol's own state and the messages aren't
-  corrupted, so the report says nothing about how the design would stand up to that.
-- **Should `--pages` have a limit?** The spec gives none, so too large a number runs out of memory.
-- **Who puts the commands in order?** Here the ground numbers them, sends them again when asked, and
-  is never wrong. The computers agree on checkpoints and vote on results, but not on the order.
+None.
 
 ## Rules that must always hold
 1. A scheduled restart never begins while another computer is recovering.
@@ -32,11 +11,20 @@
 5. One faulty computer never gets a wrong result accepted, or stops the others from working.
 6. No vote from before a restart counts once its computer has rejoined.
 7. The report hides no period of excess faults, and the same options always give the same report.
+8. A page from the ground replaces only a damaged page, and only with the trusted checkpoint's own.
+   The ground vouches for no checkpoint.
+9. Two uploads are never closer than `--upload-every` ticks, and none is sent unasked.
+10. Each line of `--runs` agrees with that seed's own report.
 
 ## Other rules
 - A command adds to one of a page's sixteen 32-bit counters. Its result is the counter's new value.
+- The ground numbers the commands, sends them again when asked, and is never wrong. A computer keeps
+  none that it has executed, so a replay fetches them again.
 - The ground accepts results in order, each once two computers have voted for it. When it hears that
   a computer has restarted, it withdraws that computer's open votes, and the replay casts them again.
+  Until then, a recovering computer's old vote counts.
+- Radiation hits only the working pages, and so any checkpoint that still shares the page. It spares
+  the checksums, the saved old pages, the protocol's own state and the messages.
 - A computer doesn't look for damage between restarts. One that finds itself disagreeing with its
   peers carries on, and is outvoted until its turn.
 - Restart number n, from 1, is due at tick n × `--restart-every`. A late one begins as soon as its
@@ -51,7 +39,15 @@
   none from when a restart is due until it hears that the recovery has finished.
 - A computer counts as damaged from a flip until its pages next match a right checkpoint, even if a
   second flip happens to undo the first, and after that until its wrong votes are settled or
-  withdrawn.
-- "Pages repaired" counts fetches, so a page that's hit again during its recovery is listed twice.
+  withdrawn. One that's only away for its restart doesn't count.
+- "Pages repaired" counts fetches, so a page that's hit again during its recovery is listed twice,
+  and damage that the rollback happens to undo isn't listed.
 - During excess faults, two computers with the same damage can get a wrong result accepted or a
   wrong checkpoint restored. The report counts both.
+- Each page has its own wait for `--rescue-after`. It runs from the first question to a peer about
+  that page itself, and starts again if the page is repaired and then hit again.
+- A request for pages rides on the computer's usual message to the ground, so it adds nothing to
+  "messages sent". Each upload is a message of its own.
+- The ground goes by the last request that it heard, and a message with none withdraws its sender's.
+  It uploads a page again only if it's requested again, which may be while the first copy is still
+  on its way. So a small `--upload-every` spends uploads on repeats.
