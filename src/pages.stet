@@ -23,6 +23,10 @@ pub fn apply(edit page: Page, command: Command) -> u32 {
   page[command.slot]
 }
 
+pub fn undo(edit page: Page, command: Command) {
+  page[command.slot] = page[command.slot] -% command.amount
+}
+
 pub fn flip(edit page: Page, bit: Bit) { page[bit / 32] ^= u32(1) << (bit % 32) }
 
 spec fn bytes_of(counters: [u32]) -> [u8] {
