@@ -5,7 +5,8 @@ import ./ideal
 import ./memory { Memory }
 import ./messages { Letter, Status }
 import ./pages { Bit, Command, PageCount }
-import ./repair { Repair }
+import ./repair { Fetch, Repair }
+import ./rescue { Upload }
 import ./rotation { Rotation }
 import ./tree { root_node }
 import ./trust { Checkpoint, Vouchers }
@@ -47,7 +48,7 @@ pub spec fn Phase.target(self) -> Checkpoint? {
 
 pub type Event =
   | restarted
-  | passed(Checkpoint, repaired: List<Size>)  // every page matches this checkpoint
+  | passed(Checkpoint, repaired: List<Fetch>)  // every page matches this checkpoint
   | rejoined
 
 pub type Computer {
@@ -358,6 +359,41 @@ pub fn Computer.receive_uplink(edit self, uplink: Uplink) {
   }
 }
 
+// Whether each page that's changed since `before` had failed its check, and is now the
+// checkpoint's.
+spec fn Computer.has_only_mended(self, before: Memory) -> Bool {
+  before.pages.size == @page_count() and every right: List<pages.Page> {
+    if @phase is :checking(job) and right.size == @page_count() and job.aims_at(right) {
+      every number, page in @memory.pages {
+        page == before.pages[number]
+          or (page == right[number]
+            and before.tree.at(@memory.tree.leaf_of(number)) != pages.checksum(page))
+      }
+    }
+  }
+}
+
+// The ground's page is checked like a peer's.
+pub fn Computer.receive_upload(edit self, upload: Upload) {
+  // It can only mend a damaged page during a check. It has no say in turns, trust or votes.
+  claim identical(self, Computer { ..old self, phase: @phase, memory: @memory })
+  claim if old @phase is :checking(before) {
+    @phase is :checking(job) and job.checkpoint == before.checkpoint
+  } else {
+    identical(self, old self)
+  }
+
+  claim @has_only_mended(old @memory) and @commands() == (old self).commands()
+  claim if old @phase is :checking(before) and before.is_idle() {
+    @phase is :checking(job) and job.is_idle() and identical(@memory, old @memory)
+  }
+
+  if edit @phase is :checking(job) {
+    leaf = @memory.tree.leaf_of(upload.page_number)
+    job.accept(edit @memory, :page(leaf, upload.page), :ground)
+  }
+}
+
 // Returns the reply, if there is one.
 pub fn Computer.receive(edit self, letter: Letter) -> Letter? {
   // No letter can move a computer to another phase, or a check to another checkpoint.
@@ -377,15 +413,7 @@ pub fn Computer.receive(edit self, letter: Letter) -> Letter? {
     or identical(@memory, old @memory)
 
   // It can only put in the checkpoint's own page, in place of one that failed its check.
-  claim every right: List<pages.Page> {
-    if @phase is :checking(job) and right.size == @page_count() and job.aims_at(right) {
-      every number, page in @memory.pages {
-        page == (old @memory.pages)[number]
-          or (page == right[number]
-            and (old @memory.tree).at(@memory.tree.leaf_of(number)) != pages.checksum(page))
-      }
-    }
-  }
+  claim @has_only_mended(old @memory)
 
   // Nothing that one faulty peer sends can lead it astray.
   claim every commands: List<Command> {
@@ -423,7 +451,7 @@ pub fn Computer.receive(edit self, letter: Letter) -> Letter? {
         message: :answer(try repair.answer(@memory, question)),
       }
     }
-    :answer(answer) => if edit @phase is :checking(job) { job.accept(edit @memory, answer) }
+    :answer(answer) => if edit @phase is :checking(job) { job.accept(edit @memory, answer, :peer) }
   }
 
   none

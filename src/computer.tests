@@ -47,7 +47,7 @@ fn Bench.deliver(edit self, letter: Letter) {
 // The checkpoint and the repaired pages of each check that has passed.
 fn Bench.passes(self) -> List<(Int, List<Size>)> {
   @events.filter_map(((_, event)) => if event is :passed(checkpoint, repaired) {
-    (checkpoint.sequence, repaired)
+    (checkpoint.sequence, repaired.map(fetch => fetch.page))
   } else {
     none
   })
@@ -473,4 +473,56 @@ test "with two damaged computers, the rotation goes on once letters get through 
   for each in bench.computers {
     expect each.recoveries() >= 6 and each.memory.pages == flawless(300).pages
   }
+}
+
+// Computer 0 is restoring checkpoint 4, and has walked down the tree to its damaged pages.
+fn missing(damaged: [Size], config: Config = small) -> Computer {
+  var alone = Computer.new(0, config)
+  alone.send_commands(4)
+  _ = alone.step(0)
+  for page in damaged { alone.flip(page, 10) }
+  alone.reboot()
+  for peer in 1..4 { alone.send_status(peer, [4]) }
+  for now in 111..114 { _ = alone.step(now) }
+  for node in 1..4 { alone.send_answer(node) }
+  alone
+}
+
+fn Computer.send_answer(edit self, node: Int) {
+  given = repair.answer(flawless(4), repair.Question { sequence: 4, node }) else panic("it's held")
+  _ = @receive(Letter { from: 1, to: @id, message: :answer(given) })
+}
+
+fn Computer.send_upload(edit self, page_number: Size, sequence: Int = 4) {
+  @receive_upload(Upload { to: @id, page_number, page: flawless(sequence).pages[page_number] })
+}
+
+test "each page is taken from whoever sends a good copy first" {
+  var alone = missing([0, 3])
+  alone.send_upload(0)
+  alone.send_answer(4)
+  alone.send_answer(7)
+  alone.send_upload(3)
+  repaired = [Fetch { page: 0, source: :ground }, Fetch { page: 3, source: :peer }]
+  expect alone.step(120) == :passed(right_checkpoint(4), repaired)
+}
+
+test "the ground's page is refused if it's from another checkpoint, or isn't wanted" {
+  var alone = missing([0])
+  before = alone.memory.pages
+  alone.send_upload(0, sequence: 8)
+  alone.send_upload(1)
+  for page_number in [1, 4] {
+    alone.receive_upload(Upload { to: 0, page_number, page: flawless(4).pages[0] })
+  }
+
+  expect alone.memory.pages == before
+  expect alone.phase is :checking(job) and job.repaired.is_empty()
+}
+
+test "a working computer takes no page from the ground" {
+  var alone = Computer.new(0, small)
+  alone.flip(1, 10)
+  alone.send_upload(1, sequence: 0)
+  expect alone.memory.pages != pages.at_launch(4)
 }

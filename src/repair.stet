@@ -1,5 +1,5 @@
 // Checks a memory against a trusted checkpoint, by walking down the tree wherever it differs.
-// Each answer has to match a checksum that leads back to the trusted root, so any peer may give it.
+// Each answer has to match a checksum that leads back to the trusted root, so anyone may give it.
 import ./memory { Memory }
 import ./pages { Checksum, Page }
 import ./tree { Tree, checksum_of, root_node, root_of }
@@ -9,6 +9,11 @@ import ./trust { Checkpoint }
 pub data Question { sequence: Int, node: Int }
 
 pub type Answer = children(node: Int, left: Checksum, right: Checksum) | page(node: Int, Page)
+
+pub type Source = peer | ground
+
+// A damaged page that has been replaced, and where the good copy came from.
+pub data Fetch { page: Size, source: Source = :peer }
 
 // A peer's side of the walk. It has no answer if it doesn't hold that checkpoint.
 pub fn answer(held: Memory, question: Question) -> Answer? {
@@ -25,7 +30,7 @@ pub fn answer(held: Memory, question: Question) -> Answer? {
 
 pub type Repair {
   pub readonly checkpoint: Checkpoint,
-  pub readonly repaired: List<Size> = [],  // the pages fetched so far
+  pub readonly repaired: List<Fetch> = [],  // the pages fetched so far
   wanted: Map<Int, Checksum> = Map(),  // the right checksums of the nodes that still differ
   taken: ProofOnly<List<Answer>> = proof_only([]),  // the answers that had a wanted checksum
 }
@@ -74,7 +79,7 @@ pub fn Repair.questions(self) -> List<Question> {
 }
 
 // Ignores an answer that's wrong, repeated or not asked for.
-pub fn Repair.accept(edit self, edit own: Memory, given: Answer) {
+pub fn Repair.accept(edit self, edit own: Memory, given: Answer, source: Source) {
   proved require @wants_only_damage(own.tree)
   claim @checkpoint == old @checkpoint and @wants_only_damage(own.tree)
   claim @taken == old @taken or @taken == old @taken + [given]
@@ -87,19 +92,19 @@ pub fn Repair.accept(edit self, edit own: Memory, given: Answer) {
       or (old @wanted).get((old own.tree).leaf_of(number)) == pages.checksum(page)
   }
 
-  // So that's the checkpoint's own page, whatever any peer has sent.
+  // So that's the checkpoint's own page, whatever any peer or the ground has sent.
   claim every right: List<Page> {
     if right.size == own.pages.size and @aims_at(right) {
       every number, page in own.pages { page == (old own.pages)[number] or page == right[number] }
     }
   }
 
-  // Only a page that failed its check is replaced, and each one is listed.
+  // Only a page that failed its check is replaced, and each one is listed with its source.
   claim if @repaired == old @repaired {
     own.pages == old own.pages
   } else {
-    @repaired.last() is some(number)
-      and @repaired == old @repaired + [number]
+    @repaired.last() is some(Fetch { page: number, .. })
+      and @repaired == old @repaired + [Fetch { page: number, source }]
       and number < own.pages.size
       and own.pages == (old own.pages).with_item_at(number, own.pages[number])
       and (old own.tree).at(own.tree.leaf_of(number)) != pages.checksum(own.pages[number])
@@ -120,7 +125,7 @@ pub fn Repair.accept(edit self, edit own: Memory, given: Answer) {
       @taken = proof_only(@taken + [given])
       _ = @wanted.swap_remove(node)
       own.restore(number, page)
-      @repaired.push(number)
+      @repaired.push(Fetch { page: number, source })
     }
   }
 }

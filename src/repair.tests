@@ -1,3 +1,5 @@
+import ./helpers { from_peers }
+
 fn repair_of(page_count: Int) -> Repair {
   Repair.new(Checkpoint { sequence: 0, root: Memory.new(page_count).tree.root() })
 }
@@ -6,7 +8,8 @@ fn repair_of(page_count: Int) -> Repair {
 fn ask(edit repair: Repair, edit own: Memory, peer: Memory) -> Int {
   questions = repair.questions()
   for question in questions {
-    repair.accept(edit own, answer(peer, question) else panic("the peer holds the checkpoint"))
+    given = answer(peer, question) else panic("the peer holds the checkpoint")
+    repair.accept(edit own, given, :peer)
   }
 
   questions.size
@@ -31,7 +34,7 @@ test "exactly the damaged pages are fetched" (flips: List<(u8, pages.Bit)>) {
   damaged = List.filled_by(count, n => n).filter(n => own.pages[n] != peer.pages[n])
 
   _ = finish(edit repair, edit own, peer)
-  expect repair.repaired.sorted() == damaged
+  expect repair.repaired.sorted_by(fetch => fetch.page) == damaged.map(page => Fetch { page })
   expect own.pages == peer.pages and own.tree == peer.tree
 }
 
@@ -54,7 +57,7 @@ test "a peer's damaged page or tree is refused" {
 
   expect own.pages == before
   _ = finish(edit repair, edit own, Memory.new(8))
-  expect repair.repaired == [3]
+  expect repair.repaired == from_peers([3])
 }
 
 // A page and a pair of checksums are both 64 bytes, and are hashed alike. So a liar can pass either
@@ -72,14 +75,14 @@ test "a page isn't taken for a node's children, nor they for a page" {
   }
 
   expect pages.checksum(forged) == peer.tree.root()
-  repair.accept(edit own, :page(root_node, forged))
+  repair.accept(edit own, :page(root_node, forged), :peer)
   expect repair.questions() == [Question { sequence: 0, node: root_node }]
 
   _ = ask(edit repair, edit own, peer)
   var half: Checksum = [0; 32]  // Each counter of page 1 is 1.
   for at in 3..32 by 4 { half[at] = 1 }
   expect tree.join(half, half) == peer.tree.at(3)
-  repair.accept(edit own, :children(3, half, half))
+  repair.accept(edit own, :children(3, half, half), :peer)
   expect repair.questions() == [Question { sequence: 0, node: 3 }] and repair.repaired.is_empty()
 }
 
@@ -88,7 +91,7 @@ test "made-up answers change nothing" (answers: List<Answer>) {
   own.flip(0, 40)
   expect not repair.check(edit own)
   before = (own.pages, repair.questions())
-  for given in answers { repair.accept(edit own, given) }
+  for given in answers { repair.accept(edit own, given, :peer) }
   expect (own.pages, repair.questions()) == before
 }
 
@@ -100,7 +103,7 @@ test "a page that's damaged after the walk has passed it is still repaired" {
   _ = ask(edit repair, edit own, peer)
   own.flip(0, 0)
   _ = finish(edit repair, edit own, peer)
-  expect repair.repaired == [7, 0] and own.pages == peer.pages
+  expect repair.repaired == from_peers([7, 0]) and own.pages == peer.pages
 }
 
 test "a question about no node gets no answer" {

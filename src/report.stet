@@ -3,6 +3,7 @@ import unicode
 import ./computer { Computer }
 import ./crew
 import ./faults { Period }
+import ./repair { Fetch }
 import ./simulation { Recovery, Simulation }
 
 pub fn text(flight: Simulation) -> Text {
@@ -30,7 +31,7 @@ fn row(recovery: Recovery) -> List<Text> {
     or_dash(recovery.rejoined),
     or_dash(recovery.checkpoint),
     or_dash(recovery.rejoined.map(_ => recovery.replayed)),
-    if recovery.repaired.is_empty() { "-" } else { listed(recovery.repaired) },
+    if recovery.repaired.is_empty() { "-" } else { starred(recovery.repaired) },
   ]
 }
 
@@ -90,4 +91,18 @@ fn or_dash(number: Int?) -> Text {
 
 fn listed(page_numbers: [Size]) -> Text { page_numbers.sorted().map(n => "{n}").join(", ") }
 
+// Lists the pages in order. One from the ground has a star, and comes after the same from a peer.
+fn starred(repaired: [Fetch]) -> Text {
+  repaired
+    .sorted_by(fetch => (fetch.page, fetch.source is :ground))
+    .map(fetch => if fetch.source is :ground { "{fetch.page}*" } else { "{fetch.page}" })
+    .join(", ")
+}
+
 fn indented(lines: Str) -> Text { lines.lines().map(line => "  {line}\n").join("") }
+
+test "a page from the ground has a star, and follows an unstarred entry for the same page" {
+  rescued = Fetch { page: 7, source: :ground }
+  expect starred([Fetch { page: 30 }, rescued, Fetch { page: 7 }, Fetch { page: 2 }])
+    == "2, 7, 7*, 30"
+}

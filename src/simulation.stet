@@ -8,6 +8,7 @@ import ./ideal
 import ./memory { Memory }
 import ./network { Chance }
 import ./pages { Bit, Command }
+import ./repair { Fetch }
 import ./satellite { Satellite }
 import ./trust { Checkpoint }
 
@@ -44,7 +45,7 @@ pub data Recovery {
   computer: Id,
   began: Size,
   checkpoint: Int? = none,  // the one that its pages matched, once they did
-  repaired: List<Size> = [],
+  repaired: List<Fetch> = [],
   rejoined: Size? = none,
   replayed: Int = 0,
 }

@@ -1,4 +1,5 @@
 import ./faults { Period }
+import ./helpers { from_peers }
 
 fn quiet_but_for(take flips: List<Flip>) -> Scenario {
   config = Config { page_count: 4, checkpoint_every: 8, restart_every: 100 }
@@ -16,7 +17,7 @@ fn flip(tick: Size, id: Id, page: Size, bit: Bit) -> Flip { Flip { tick, compute
 test "results keep coming while one computer recovers and another is damaged" {
   flight = flown(quiet_but_for([flip(5, 3, 2, 0)]), 490)
   expect flight.recoveries.map(each => each.began) == [100, 200, 300, 400]
-  expect flight.recoveries.map(each => each.repaired) == [[], [], [], [2]]
+  expect flight.recoveries.map(each => each.repaired) == [[], [], [], from_peers([2])]
   expect flight.recoveries.all(each => each.rejoined is not none and each.replayed > 0)
   expect flight.faults.excess.is_empty() and flight.wrong_results() == 0
 
@@ -74,7 +75,8 @@ test "a wrong vote from before a finished recovery can't be seconded" {
   (seed, drop_chance, command_every, tick, second) =
     each((u64(192), 0.7, 2, 319, 3), (u64(3968), 0.7, 2, 294, 2), (u64(9315), 0.75, 4, 285, 2))
   flight = flown(same_damage_twice(seed, drop_chance, command_every, tick, second), tick + 200)
-  expect flight.recoveries[0].rejoined == tick - 1 and flight.recoveries[0].repaired == [0]
+  expect flight.recoveries[0].rejoined == tick - 1
+    and flight.recoveries[0].repaired == from_peers([0])
   expect flight.wrong_results() == 0 and flight.faults.excess.is_empty()
 }
 
@@ -83,7 +85,7 @@ test "a wrong vote can't be seconded once the ground has heard of the restart" {
   (seed, drop_chance, tick) =
     each((u64(890), 0.6, 284), (u64(1158), 0.6, 274), (u64(172), 0.75, 336))
   flight = flown(same_damage_twice(seed, drop_chance, 1, tick, 1), tick + 500)
-  expect flight.recoveries[0].repaired == [0] and flight.wrong_results() == 0
+  expect flight.recoveries[0].repaired == from_peers([0]) and flight.wrong_results() == 0
 }
 
 // A's pages have been repaired when B is hit, but all that it has sent the ground since its restart
@@ -92,7 +94,8 @@ test "a repaired computer counts as damaged while its wrong vote can still win" 
   tick = 300
   var flight = flown(same_damage_twice(56198, 0.75, 1, tick, 1), tick)
   expect flight.station.restarts[0] == 0
-  expect flight.recoveries[0].repaired == [0] and flight.recoveries[0].checkpoint is not none
+  expect flight.recoveries[0].repaired == from_peers([0])
+    and flight.recoveries[0].checkpoint is not none
 
   for now in tick..tick + 500 {
     wrong_before = flight.wrong_results()
