@@ -6,7 +6,7 @@ import ./memory { Memory }
 import ./messages { Letter, Status }
 import ./pages { Bit, Command, PageCount }
 import ./repair { Fetch, Repair }
-import ./rescue { Upload }
+import ./rescue { Request, Upload }
 import ./rotation { Rotation }
 import ./tree { root_node }
 import ./trust { Checkpoint, Vouchers }
@@ -25,6 +25,8 @@ pub data Config {
   page_count: PageCount,
   checkpoint_every: Interval,  // in commands
   restart_every: Interval,     // in ticks, from one computer's restart to the next one's
+  // In ticks, from asking the peers for a page to asking the ground too. With none, it never does.
+  rescue_after: Interval? = none,
 }
 
 // A recovery goes through every phase after the first, in this order.
@@ -469,7 +471,7 @@ fn Computer.hear_status(edit self, peer: Id, status: Status) {
 }
 
 // What to tell the ground at a heartbeat.
-pub fn Computer.downlink(self) -> Downlink? {
+pub fn Computer.downlink(self, now: Int) -> Downlink? {
   // A recovering computer casts no vote.
   claim if result is some(message) and @phase is not :working { message.votes.is_empty() }
 
@@ -492,7 +494,26 @@ pub fn Computer.downlink(self) -> Downlink? {
     next_command: @next_command(),
     first_vote: @first_vote(),
     votes,
+    request: @request(now),
   }
+}
+
+fn Computer.request(self, now: Int) -> Request? {
+  // It asks for just the pages that its peers have kept it waiting for, as of its checkpoint.
+  claim if @config.rescue_after is some(ticks) and @phase is :checking(job) {
+    (result is not some(request) or request.sequence == job.checkpoint.sequence)
+      and every number: Size {
+        (result is some(request) and request.page_numbers.has(number))
+          == job.has_waited(@memory.tree.leaf_of(number), ticks, now)
+      }
+  } else {
+    result is none
+  }
+
+  :checking(job) = @phase else return none
+  page_numbers = job.overdue_pages(@memory.tree, try @config.rescue_after, now)
+  if page_numbers.is_empty() { return none }
+  Request { sequence: job.checkpoint.sequence, page_numbers }
 }
 
 // What to tell the peers at a heartbeat. A repair's open questions go to each peer in turn, which
@@ -531,6 +552,21 @@ pub fn Computer.letters(self, heartbeat: Size) -> List<Letter> {
   }
 
   letters
+}
+
+// Call this after each heartbeat. The wait for a page begins with the first letter that asks for
+// it.
+pub fn Computer.note_questions(edit self, now: Int) {
+  claim identical(self, Computer { ..old self, phase: @phase })
+  claim if old @phase is :checking(before) {
+    @phase is :checking(job)
+      and job.checkpoint == before.checkpoint
+      and job.is_idle() == before.is_idle()
+  } else {
+    identical(@phase, old @phase)
+  }
+
+  if edit @phase is :checking(job) { job.note_questions(now) }
 }
 
 // Counts round the other computers.

@@ -28,11 +28,12 @@ fn Bench.run(edit self, ticks: Int) {
   for _ in 0..ticks {
     for id in 0..4 {
       if @computers[id].step(@now) is some(event) { @events.push((id, event)) }
-      if @computers[id].downlink() is some(message) and not @is_ground_silent {
+      if @computers[id].downlink(@now) is some(message) and not @is_ground_silent {
         @computers[id].receive_uplink(@station.receive(message))
       }
 
       for letter in @computers[id].letters(@now) { @deliver(letter) }
+      @computers[id].note_questions(@now)
     }
 
     @now += 1
@@ -60,7 +61,7 @@ test "commands are voted on, checkpoints are agreed, and older ones are dropped"
   expect bench.station.results == [1, 2, 3, 4, 5, 6, 7, 8, 9, 10]
   for each in bench.computers {
     expect each.agreed == [8, 8, 8, 8] and each.checkpoint_at(4) is none
-    expect each.downlink()?.votes == []
+    expect each.downlink(bench.now)?.votes == []
   }
 }
 
@@ -92,7 +93,7 @@ test "repeated and early commands aren't executed out of turn" {
   }
 
   expect alone.step(0) is none
-  expect alone.downlink() == Downlink { from: 0, next_command: 3, first_vote: 0, votes: [1, 2, 3] }
+  expect alone.downlink(0) == Downlink { from: 0, next_command: 3, first_vote: 0, votes: [1, 2, 3] }
 }
 
 test "healthy computers restart in rotation, and fetch nothing" {
@@ -249,7 +250,7 @@ test "the votes after rejoining are the replay's, and none from before the resta
   alone.flip(0, 10)
   alone.send_commands(6)
   _ = alone.step(0)
-  expect alone.downlink()?.votes == [1025, 1026, 1027, 1028, 1029, 1030]
+  expect alone.downlink(0)?.votes == [1025, 1026, 1027, 1028, 1029, 1030]
 
   alone.reboot()
   for peer in 1..4 { alone.send_status(peer, [4]) }
@@ -263,7 +264,7 @@ test "the votes after rejoining are the replay's, and none from before the resta
 
   alone.send_commands(6)
   expect alone.step(120) == :rejoined
-  expect alone.downlink()
+  expect alone.downlink(120)
     == Downlink { from: 0, restarts: 1, next_command: 6, first_vote: 4, votes: [5, 6] }
 }
 
@@ -376,7 +377,7 @@ test "a recovery ends only once the ground is known to have heard of the restart
   late = Uplink { to: 0, restarts: 0, first_command: 0, commands: [], issued: 0, settled: 0 }
   alone.receive_uplink(late)
   for now in 111..120 { _ = alone.step(now) }
-  expect alone.phase is :replaying and alone.downlink()?.restarts == 1
+  expect alone.phase is :replaying and alone.downlink(119)?.restarts == 1
 
   alone.receive_uplink(Uplink { ..late, restarts: 1 })
   expect alone.step(120) == :rejoined
@@ -393,7 +394,7 @@ test "a message holds at most 64 votes, the oldest first" {
   alone.send_commands(100, settled: 10)
   _ = alone.step(0)
   votes = List.filled_by(64, offset => u32(11 + offset))
-  expect alone.downlink() == Downlink { from: 0, next_command: 100, first_vote: 10, votes }
+  expect alone.downlink(0) == Downlink { from: 0, next_command: 100, first_vote: 10, votes }
 }
 
 // A false message that's near enough to the truth to be taken seriously.
@@ -525,4 +526,46 @@ test "a working computer takes no page from the ground" {
   alone.flip(1, 10)
   alone.send_upload(1, sequence: 0)
   expect alone.memory.pages != pages.at_launch(4)
+}
+
+fn Computer.pages_requested(self, now: Int) -> List<Size> {
+  request = (@downlink(now) else panic("it has booted")).request else return []
+  request.page_numbers.sorted()
+}
+
+test "the ground is asked for a page once the peers have been asked for long enough" {
+  var alone = missing([0, 3], Config { ..small, rescue_after: 30 })
+  expect alone.pages_requested(999).is_empty()  // No question has been sent yet.
+
+  for now in 120..150 { alone.note_questions(now) }
+  expect alone.downlink(149)?.request is none
+  expect alone.downlink(150)?.request == Request { sequence: 4, page_numbers: [0, 3] }
+  expect alone.letters(0).count(letter => letter.message is :question(_)) == 2
+
+  alone.send_upload(0)
+  expect alone.pages_requested(151) == [3]
+}
+
+test "each page has its own wait, which starts again if it's hit again" {
+  var alone = missing([0], Config { ..small, rescue_after: 30 })
+  alone.note_questions(120)
+  alone.send_upload(0)
+  for page in [0, 3] { alone.flip(page, 10) }
+  _ = alone.step(200)
+  for node in [1, 2] { alone.send_answer(node) }
+  alone.note_questions(204)
+  expect alone.pages_requested(233).is_empty()
+
+  // The way to page 3 is still open here, and the ground isn't asked about that.
+  expect alone.pages_requested(234) == [0]
+  alone.send_answer(3)
+  alone.note_questions(240)
+  expect alone.pages_requested(269) == [0] and alone.pages_requested(270) == [0, 3]
+}
+
+test "the ground is never asked without rescue, or if the wait is as long as can be" {
+  rescue_after: Interval? = each(none, Int.max_value())
+  var alone = missing([0], Config { ..small, rescue_after })
+  alone.note_questions(120)
+  expect alone.downlink(1_000_000)?.request is none
 }

@@ -3,6 +3,7 @@
 import ./crew { Id }
 import ./ideal
 import ./pages { Command }
+import ./rescue { Request }
 
 pub const batch_size = 64  // the most commands or votes in one message
 
@@ -13,6 +14,7 @@ pub data Downlink {
   next_command: Int,  // the first that it lacks
   first_vote: Int,    // the command that votes[0] is for
   votes: List<u32>,
+  request: Request? = none,  // all the pages that it now wants from the ground
 }
 
 pub spec fn Downlink.vote_on(self, number: Int) -> u32? {

@@ -28,10 +28,16 @@ pub fn answer(held: Memory, question: Question) -> Answer? {
   :children(node, left, right)
 }
 
+// A node that differs from the checkpoint's.
+data Want {
+  checksum: Checksum,     // the right one
+  asked_at: Int? = none,  // the tick of the first question about it
+}
+
 pub type Repair {
   pub readonly checkpoint: Checkpoint,
-  pub readonly repaired: List<Fetch> = [],  // the pages fetched so far
-  wanted: Map<Int, Checksum> = Map(),  // the right checksums of the nodes that still differ
+  pub readonly repaired: List<Fetch> = [],          // the pages fetched so far
+  wanted: Map<Int, Want> = Map(),                   // by node
   taken: ProofOnly<List<Answer>> = proof_only([]),  // the answers that had a wanted checksum
 }
   claim every node, _ in @wanted { node >= root_node }
@@ -39,8 +45,8 @@ pub type Repair {
   // The wanted checksums lead back to the root: they're those of the pages that it was made from.
   claim every right: List<Page> {
     if @aims_at(right) {
-      every node, checksum in @wanted {
-        node >= 2 * right.size or checksum == checksum_of(right, node)
+      every node, want in @wanted {
+        node >= 2 * right.size or want.checksum == checksum_of(right, node)
       }
     }
   }
@@ -64,8 +70,8 @@ spec fn Answer.collides_with(self, right: [Page]) -> Bool {
 
 // Whether every page that it's asking for failed its check when it was last hashed.
 pub spec fn Repair.wants_only_damage(self, own: Tree) -> Bool {
-  every node, checksum in @wanted {
-    node < own.page_count() or (node < own.nodes.size and own.nodes[node] != checksum)
+  every node, want in @wanted {
+    node < own.page_count() or (node < own.nodes.size and own.nodes[node] != want.checksum)
   }
 }
 
@@ -76,6 +82,32 @@ pub fn Repair.new(checkpoint: Checkpoint) -> Repair { Repair { checkpoint } }
 
 pub fn Repair.questions(self) -> List<Question> {
   @wanted.map((node, _) => Question { sequence: @checkpoint.sequence, node })
+}
+
+// Call this when the questions have been sent.
+pub fn Repair.note_questions(edit self, now: Int) {
+  claim identical(self, Repair { ..old self, wanted: @wanted })
+  claim every node: Int {
+    @wanted.get(node)?.checksum == (old @wanted).get(node)?.checksum
+  }
+
+  for _, edit want in @wanted { want.asked_at = want.asked_at else now }
+}
+
+// Whether the first of the unanswered questions about a node was sent at least `ticks` ago.
+pub spec fn Repair.has_waited(self, node: Int, ticks: Int, now: Int) -> Bool {
+  @wanted.get(node) is some(want) and want.asked_at is some(then) and now - then >= ticks
+}
+
+// The pages that the peers have been asked for, in vain, for at least `ticks`.
+pub fn Repair.overdue_pages(self, own: Tree, ticks: Int, now: Int) -> List<Size> {
+  claim every number: Size {
+    result.has(number) == @has_waited(own.leaf_of(number), ticks, now)
+  }
+
+  @wanted.filter_map((node, want) => {
+    if now - (try want.asked_at) >= ticks { own.page_under(node) } else { none }
+  })
 }
 
 // Ignores an answer that's wrong, repeated or not asked for.
@@ -89,7 +121,7 @@ pub fn Repair.accept(edit self, edit own: Memory, given: Answer, source: Source)
   claim own.pages.size == old own.pages.size
   claim every number, page in own.pages {
     page == (old own.pages)[number]
-      or (old @wanted).get((old own.tree).leaf_of(number)) == pages.checksum(page)
+      or (old @wanted).get((old own.tree).leaf_of(number))?.checksum == pages.checksum(page)
   }
 
   // So that's the checkpoint's own page, whatever any peer or the ground has sent.
@@ -112,15 +144,15 @@ pub fn Repair.accept(edit self, edit own: Memory, given: Answer, source: Source)
 
   match given {
     :children(node, left, right) => {
-      if @wanted.get(node) != tree.join(left, right) { return }
+      if @wanted.get(node)?.checksum != tree.join(left, right) { return }
       if own.tree.page_under(node) is not none { return }
       @taken = proof_only(@taken + [given])
       _ = @wanted.swap_remove(node)
-      if own.tree.at(2 * node) != left { @wanted[2 * node] = left }
-      if own.tree.at(2 * node + 1) != right { @wanted[2 * node + 1] = right }
+      if own.tree.at(2 * node) != left { @wanted[2 * node] = Want { checksum: left } }
+      if own.tree.at(2 * node + 1) != right { @wanted[2 * node + 1] = Want { checksum: right } }
     }
     :page(node, page) => {
-      if @wanted.get(node) != pages.checksum(page) { return }
+      if @wanted.get(node)?.checksum != pages.checksum(page) { return }
       number = own.tree.page_under(node) else return
       @taken = proof_only(@taken + [given])
       _ = @wanted.swap_remove(node)
@@ -145,6 +177,6 @@ pub fn Repair.check(edit self, edit own: Memory) -> Bool {
   if not @wanted.is_empty() { return false }
   own.rehash()
   if own.tree.root() == @checkpoint.root { return true }
-  @wanted[root_node] = @checkpoint.root
+  @wanted[root_node] = Want { checksum: @checkpoint.root }
   false
 }

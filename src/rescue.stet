@@ -2,4 +2,7 @@
 import ./crew { Id }
 import ./pages { Page }
 
+// Asks for pages as they were at a checkpoint.
+pub data Request { sequence: Int, page_numbers: List<Size> }
+
 pub data Upload { to: Id, page_number: Size, page: Page }

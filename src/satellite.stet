@@ -133,7 +133,10 @@ pub fn Satellite.tick(edit self, now: Size, edit station: Ground) -> List<(Id, E
   var events = List<(Id, Event)>()
   for id in 0..crew.size {
     if @step_computer(now, id) is some(event) { events.push((id, event)) }
-    if now % heartbeat_ticks == 0 { @send_heartbeat(now, id) }
+    if now % heartbeat_ticks == 0 {
+      @send_heartbeat(now, id)
+      @note_questions(now, id)
+    }
   }
 
   events
@@ -232,6 +235,15 @@ fn Satellite.send_heartbeat(edit self, now: Size, id: Id) {
     ideal.past_is_fixed(@page_count(), @computers[id].memory.history, commands)
   }
 
-  if @computers[id].downlink() is some(message) { @downlink.send(now, message) }
+  if @computers[id].downlink(now) is some(message) { @downlink.send(now, message) }
   for letter in take @computers[id].letters(now / heartbeat_ticks) { @bus.send(now, letter) }
+}
+
+fn Satellite.note_questions(edit self, now: Size, id: Id) {
+  claim every commands: List<Command> { @keeps(old self, commands) }
+  claim every restarts: [Int; crew.size] {
+    if (old self).is_known_to(restarts) { @is_known_to(restarts) }
+  }
+
+  @computers[id].note_questions(now)
 }
