@@ -29,6 +29,17 @@ pub spec fn is_root(count: Size, commands: [Command], sequence: Int, root: pages
   0 <= sequence <= commands.size and root == root_of(pages_after(count, commands[..sequence]))
 }
 
+// Whether page `number` held this at checkpoint `sequence`.
+pub spec fn is_page(
+  count: Size,
+  commands: [Command],
+  sequence: Int,
+  number: Int,
+  page: Page,
+) -> Bool {
+  0 <= sequence <= commands.size and pages_after(count, commands[..sequence]).get(number) == page
+}
+
 // Whether the results and checkpoints of the earlier commands are the same with the later ones.
 pub spec fn agree(count: Size, earlier: [Command], later: [Command]) -> Bool {
   (every number in 0..earlier.size {
