@@ -1,9 +1,10 @@
 // The ground station. It numbers the commands from 0, sends each computer those that it lacks, and
 // accepts their results in order, each once more computers have voted for it than may be faulty.
+// With rescue on, it also uploads the pages that a recovering computer asks it for.
 import ./crew { Id }
 import ./ideal
-import ./pages { Command }
-import ./rescue { Request }
+import ./pages { Command, PageCount }
+import ./rescue { Request, Rescuer, Upload }
 
 pub const batch_size = 64  // the most commands or votes in one message
 
@@ -19,6 +20,12 @@ pub data Downlink {
 
 pub spec fn Downlink.vote_on(self, number: Int) -> u32? {
   if 0 <= number - @first_vote < @votes.size { @votes[number - @first_vote] } else { none }
+}
+
+pub spec fn Downlink.asks_for(self, sequence: Int, page_number: Size) -> Bool {
+  @request is some(request)
+    and request.sequence == sequence
+    and request.page_numbers.has(page_number)
 }
 
 pub spec fn Downlink.is_right(self, page_count: Size, commands: [Command]) -> Bool {
@@ -51,6 +58,7 @@ pub type Ground {
   pub readonly results: List<u32> = [],
   ballots: Map<Int, Ballot> = Map(),  // each computer's latest vote on each unsettled command
   pub readonly restarts: [Int; crew.size] = [0; crew.size],  // the most that each has reported
+  pub readonly rescuer: Rescuer?,  // none if rescue is off
   pub readonly heard: ProofOnly<List<Downlink>> = proof_only([]),  // every message so far
 }
   claim @results.size <= @commands.size
@@ -61,6 +69,15 @@ pub type Ground {
   // A vote is filed under its own computer and command, and is from since that computer's restart.
   claim every number, ballot in @ballots {
     number < @commands.size and is_filed_truly(@heard, @restarts, number, ballot)
+  }
+
+  // The rescuer works from the ground's own commands, and on requests that the ground has heard.
+  claim if @rescuer is some(rescuer) {
+    rescuer.archive.history.is_prefix_of(@commands) and every number in rescuer.requested {
+      any message in @heard {
+        message.from == rescuer.asker and message.asks_for(rescuer.sequence, number)
+      }
+    }
   }
 
   // An accepted result is final, and a command keeps its number.
@@ -111,7 +128,11 @@ pub proof fn Ground.outvotes(self, faulty: Id, page_count: Size) {
   claim @has_right_results(page_count)
 }
 
-pub fn Ground.new() -> Ground { Ground {} }
+pub fn Ground.new() -> Ground { Ground { rescuer: none } }
+
+pub fn Ground.with_rescue(page_count: PageCount, upload_every: Int) -> Ground {
+  Ground { rescuer: Rescuer.new(page_count, upload_every) }
+}
 
 pub fn Ground.issue(edit self, command: Command) {
   claim @commands == old @commands + [command]
@@ -227,6 +248,8 @@ pub fn Ground.receive(edit self, message: Downlink) -> Uplink {
     @results.push(value)
   }
 
+  if edit @rescuer is some(rescuer) { rescuer.hear(message.from, message.request) }
+
   missing = if 0 <= message.next_command <= @commands.size {
     @commands[message.next_command..]
   } else {
@@ -241,4 +264,23 @@ pub fn Ground.receive(edit self, message: Downlink) -> Uplink {
     issued: @commands.size,
     settled: @results.size,
   }
+}
+
+// The page to send at this tick, if there is one.
+pub fn Ground.upload(edit self, now: Size) -> Upload? {
+  claim identical(self, Ground { ..old self, rescuer: @rescuer })
+
+  // None is sent unasked, and each is the right page for the checkpoint that was asked about.
+  claim if result is some(upload) {
+    @rescuer is some(rescuer) and any message in @heard {
+      message.from == upload.to
+        and message.asks_for(rescuer.sequence, upload.page_number)
+        and ideal.is_page(
+          rescuer.archive.pages.size, @commands, rescuer.sequence, upload.page_number, upload.page,
+        )
+    }
+  }
+
+  edit rescuer = @rescuer else return none
+  rescuer.upload(now, @commands)
 }

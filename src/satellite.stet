@@ -7,6 +7,7 @@ import ./ideal
 import ./messages { Letter }
 import ./network { Chance, Link }
 import ./pages { Bit, Command }
+import ./rescue { Upload }
 
 const heartbeat_ticks = 4
 
@@ -15,6 +16,7 @@ pub type Satellite {
   bus: Link<Letter>,
   downlink: Link<Downlink>,
   uplink: Link<Uplink>,
+  uploads: Link<Upload>,  // apart from the uplink, so that no command waits for one
   hit: ProofOnly<List<Id>> = proof_only([]),  // the computer of each flip so far
 }
   claim @computers.size == crew.size
@@ -85,14 +87,19 @@ pub fn Satellite.new(config: Config, drop_chance: Chance, seed: u64) -> Satellit
     bus: network.link(drop_chance, random.stream(seed, 0)),
     downlink: network.link(drop_chance, random.stream(seed, 1)),
     uplink: network.link(drop_chance, random.stream(seed, 2)),
+    uploads: network.link(drop_chance, random.stream(seed, 5)),
   }
 }
 
-pub fn Satellite.messages_sent(self) -> Int { @bus.sent + @downlink.sent + @uplink.sent }
+pub fn Satellite.messages_sent(self) -> Int {
+  @bus.sent + @downlink.sent + @uplink.sent + @uploads.sent
+}
 
 pub fn Satellite.messages_dropped(self) -> Int {
-  @bus.dropped + @downlink.dropped + @uplink.dropped
+  @bus.dropped + @downlink.dropped + @uplink.dropped + @uploads.dropped
 }
+
+pub fn Satellite.pages_uploaded(self) -> Int { @uploads.sent }
 
 pub fn Satellite.flip(edit self, id: Id, page_number: Size, bit: Bit) {
   claim every commands: List<Command> {
@@ -127,7 +134,9 @@ pub fn Satellite.tick(edit self, now: Size, edit station: Ground) -> List<(Id, E
   }
 
   @deliver_downlinks(now, edit station)
+  if station.upload(now) is some(upload) { @uploads.send(now, upload) }
   @deliver_uplinks(now)
+  @deliver_uploads(now)
   @deliver_letters(now)
 
   var events = List<(Id, Event)>()
@@ -173,6 +182,17 @@ fn Satellite.deliver_uplinks(edit self, now: Size) {
 
   for packet in @uplink.arrivals(now) {
     @computers[packet.message.to].receive_uplink(packet.message)
+  }
+}
+
+fn Satellite.deliver_uploads(edit self, now: Size) {
+  claim every commands: List<Command> { @keeps(old self, commands) }
+  claim every restarts: [Int; crew.size] {
+    if (old self).is_known_to(restarts) { @is_known_to(restarts) }
+  }
+
+  for packet in @uploads.arrivals(now) {
+    @computers[packet.message.to].receive_upload(packet.message)
   }
 }
 

@@ -35,10 +35,11 @@ pub Flip is FromText {
 pub data Scenario {
   seed: u64,
   config: Config,
-  command_every: Interval,  // in ticks
-  drop_chance: Chance,      // for each message
-  flip_chance: Chance,      // for each computer at each tick
-  flips: List<Flip>,        // besides the random ones
+  command_every: Interval,      // in ticks
+  drop_chance: Chance,          // for each message
+  flip_chance: Chance,          // for each computer at each tick
+  flips: List<Flip>,            // besides the random ones
+  upload_every: Interval = 20,  // in ticks, if the config turns rescue on
 }
 
 pub data Recovery {
@@ -54,7 +55,7 @@ pub type Simulation {
   pub readonly scenario: Scenario,
   pub readonly now: Size = 0,
   pub readonly craft: Satellite,
-  pub readonly station: Ground = Ground.new(),
+  pub readonly station: Ground,
   // These are apart, so that a change to one option leaves the other events where they were.
   command_rng: random.Rng,
   flip_rng: random.Rng,
@@ -117,7 +118,12 @@ pub fn Simulation.new(scenario: Scenario) -> Simulation {
   Simulation {
     scenario,
     craft: Satellite.new(scenario.config, scenario.drop_chance, scenario.seed),
-    command_rng: random.stream(scenario.seed, 3),  // The satellite's links use 0 to 2.
+    station: if scenario.config.rescue_after is none {
+      Ground.new()
+    } else {
+      Ground.with_rescue(scenario.config.page_count, scenario.upload_every)
+    },
+    command_rng: random.stream(scenario.seed, 3),  // The satellite's links use 0 to 2, and 5.
     flip_rng: random.stream(scenario.seed, 4),
     right_checkpoints: Set.of([Checkpoint { sequence: 0, root: flawless.tree.root() }]),
     flawless,

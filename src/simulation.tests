@@ -210,3 +210,86 @@ test "a computer that has been repaired and has rejoined has no wrong vote stand
     }
   }
 }
+
+fn with_rescue(
+  scenario: Scenario,
+  rescue_after: Interval,
+  upload_every: Interval = 20,
+) -> Scenario {
+  Scenario { ..scenario, config: Config { ..scenario.config, rescue_after }, upload_every }
+}
+
+// Each of these pages is damaged in every computer, and in each in another way.
+fn no_good_copy_of(page_numbers: [Size]) -> Scenario {
+  quiet_but_for(page_numbers.flat_map(page => List.filled_by(4, id => flip(0, id, page, id))))
+}
+
+test "the ground rescues a page with no good copy once, and the rotation goes on" {
+  flight = flown(with_rescue(no_good_copy_of([0]), 30), 890)
+  expect flight.recoveries.size == 8 and flight.faults.is_damaged == [false; 4]
+  expect flight.recoveries[0].repaired == [Fetch { page: 0, source: :ground }]
+  expect flight.recoveries[1].repaired == from_peers([0]) and flight.craft.pages_uploaded() == 1
+  expect flight.wrong_results() == 0 and flight.wrong_checkpoints == 0
+}
+
+// No command is issued after the first, and B's second flip undoes its damage to page 3.
+test "an upload isn't sent once a peer has supplied its page" {
+  flips = no_good_copy_of([0, 3]).flips + [flip(250, 1, 3, 1)]
+  scenario = Scenario { ..quiet_but_for(flips), command_every: 5000 }
+  var flight = flown(with_rescue(scenario, 30, 300), 250)
+  expect flight.station.rescuer?.requested == [3] and flight.craft.pages_uploaded() == 1
+
+  flight.run(640)
+  expect flight.recoveries[0].repaired
+    == [Fetch { page: 0, source: :ground }, Fetch { page: 3, source: :peer }]
+  expect flight.recoveries.size == 8 and flight.craft.pages_uploaded() == 1
+}
+
+type Gap = Int where 1 <= it <= 40
+
+// The model is a whole copy of the right pages after each command.
+test "lost requests and uploads are tried again, and every rule of rescue holds at every tick" (
+  seed: u64,
+  loss: Level,
+  rescue_after: Gap,
+  upload_every: Gap,
+) {
+  scenario = Scenario { ..no_good_copy_of([0, 1, 3]), seed, drop_chance: F64(loss) / 10.0 }
+  var flight = Simulation.new(with_rescue(scenario, rescue_after, upload_every))
+  var history: List<List<pages.Page>> = [pages.at_launch(4)], last_upload: Int? = none
+  while flight.recoveries.size < 5 {
+    now = flight.now
+    expect now < 20_000
+    uploaded = flight.craft.pages_uploaded()
+    flight.run(1)
+    if flight.craft.pages_uploaded() > uploaded {
+      expect flight.craft.pages_uploaded() == uploaded + 1
+      expect now > flight.recoveries[0].began + rescue_after
+      if last_upload is some(last) { expect now - last >= upload_every }
+      last_upload = now
+    }
+
+    for command in flight.station.commands[history.size - 1..] {
+      var next = history[history.size - 1]
+      next[command.page][command.slot] = next[command.page][command.slot] +% command.amount
+      history.push(next)
+    }
+
+    expect flight.craft.computers.count(each => each.is_recovering()) <= 1
+    for each in flight.craft.computers {
+      if each.recoveries() > 0 { expect each.memory.pages == history[each.memory.executed] }
+    }
+  }
+
+  expect flight.recoveries[0].repaired.sorted_by(fetch => fetch.page)
+    == [0, 1, 3].map(page => Fetch { page, source: :ground })
+}
+
+test "the ground's page is refused where two peers have vouched for a wrong checkpoint" {
+  config = Config { page_count: 1, checkpoint_every: 1, restart_every: 100 }
+  flips = [flip(0, 1, 0, 0), flip(0, 2, 0, 0), flip(50, 1, 0, 1), flip(50, 2, 0, 2)]
+  scenario = Scenario { ..quiet_but_for(flips), config, command_every: 5000 }
+  flight = flown(with_rescue(scenario, 30), 900)
+  expect flight.recoveries == [Recovery { computer: 0, began: 100 }]
+  expect flight.craft.pages_uploaded() > 10
+}
