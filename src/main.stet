@@ -9,15 +9,17 @@ import ./simulation { Flip, Scenario, Simulation }
 
 // Simulates four flight computers that take turns to restart and repair their memory.
 data Options {
-  ticks: Size = 3000,               // how long to run
-  seed: u64 = 1,                    // chooses the commands, the flips and the drops
-  pages: PageCount = 64,            // pages of memory in each computer
-  command_every: Interval = 4,      // ticks between commands
+  ticks: Size = 3000,  // how long to run
+  seed: u64 = 1,  // chooses the commands, the flips and the drops
+  pages: PageCount = 64,  // pages of memory in each computer
+  command_every: Interval = 4,  // ticks between commands
   checkpoint_every: Interval = 16,  // commands between checkpoints
-  restart_every: Interval = 250,    // ticks from one computer's restart to the next one's
-  drop_chance: Chance = 0.1,        // the chance that a message is lost
-  flip_chance: Chance = 0.0005,     // the chance that a bit flips, per computer and tick
-  flips: List<Flip>,                // also flip this bit, as in 100:B:7:0
+  restart_every: Interval = 250,  // ticks from one computer's restart to the next one's
+  drop_chance: Chance = 0.1,  // the chance that a message is lost
+  flip_chance: Chance = 0.0005,  // the chance that a bit flips, per computer and tick
+  flips: List<Flip>,  // also flip this bit, as in 100:B:7:0
+  rescue_after: Interval?,  // ask the ground too for a page that peers haven't sent in N ticks
+  upload_every: Interval = 20,  // the fewest ticks between two pages from the ground
 }
   where flips.all(flip => flip.page < pages), "a --flip names a page that isn't below --pages",
     flips.all(flip => flip.tick < ticks), "a --flip names a tick that isn't below --ticks"
@@ -31,11 +33,13 @@ fn Options.scenario(self) -> Scenario {
       page_count: @pages,
       checkpoint_every: @checkpoint_every,
       restart_every: @restart_every,
+      rescue_after: @rescue_after,
     },
     command_every: @command_every,
     drop_chance: @drop_chance,
     flip_chance: @flip_chance,
     flips: @flips,
+    upload_every: @upload_every,
   }
 }
 

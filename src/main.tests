@@ -141,6 +141,8 @@ test "a bad option is refused" with scenarios {
   (arguments, message) = each(
     ("--pages 0", "--pages must be at least 1"),
     ("--restart-every 0", "--restart-every must be at least 1"),
+    ("--rescue-after 0", "--rescue-after must be at least 1"),
+    ("--upload-every 0", "--upload-every must be at least 1"),
     ("--drop-chance 1.5", "--drop-chance: has to be from 0 to 1"),
     ("--flip 1:A:64:0", "a --flip names a page that isn't below --pages"),
     ("--flip 3000:A:0:0", "a --flip names a tick that isn't below --ticks"),
@@ -158,4 +160,92 @@ test "a malformed flip is refused" with scenarios {
     outcome = run_command("--flip {flip}")
     expect outcome.exit_code == 2 and outcome.stderr.contains("must be TICK:COMPUTER:PAGE:BIT")
   })
+}
+
+test "rescue adds only its two totals to a flight in which nobody asks the ground" with scenarios {
+  options = "--ticks 700 --flip-chance 0 --flip 100:A:7:0 --flip 120:B:30:5 --flip 130:B:2:5"
+  totals = "  pages rescued                  0\n  pages uploaded                 0\n"
+  with_tool(() => {
+    expect run_command("{options} --rescue-after 100")
+      == CommandResult { stdout: two_damaged.replace("  messages sent", "{totals}  messages sent") }
+    expect run_command("{options} --upload-every 1") == CommandResult { stdout: two_damaged }
+  })
+}
+
+const quiet_flight = "--ticks 2900 --restart-every 1000 --flip-chance 0 --drop-chance 0"
+
+// Damages this page in every computer, and in each in another way.
+fn ruining(page: Int) -> Text {
+  "--flip 100:A:{page}:0 --flip 100:B:{page}:1 --flip 100:C:{page}:2 --flip 100:D:{page}:3"
+}
+
+test "the ground isn't asked before --rescue-after has passed" with scenarios {
+  with_tool(() => {
+    expect run_command("{quiet_flight} {ruining(7)} --rescue-after 2000")
+      == CommandResult { stdout: still_waiting }
+  })
+}
+
+const still_waiting = """
+  Restarts
+    computer  began  rejoined  checkpoint  replayed  repaired pages
+    A          1000         -           -         -  -
+    A is still looking for a good copy of page 7, and later restarts wait for it.
+
+  Excess faults
+    from tick 100 to the end: A, B, C, D damaged
+
+  Totals
+    ticks                        2900
+    ticks with excess faults     2800
+    bits flipped                    4
+    pages repaired                  0
+    pages rescued                   0
+    pages uploaded                  0
+    messages sent               15424
+    messages dropped                0
+    commands issued               725
+    results accepted              341
+    longest wait for a result    1535
+    wrong results accepted          0
+    wrong checkpoints restored      0
+
+  """
+
+test "a rescued page is starred and counted" with scenarios {
+  with_tool(() => {
+    flips = "{ruining(7)} --flip 100:A:30:0 --flip 100:A:2:0"
+    shown = run_command("{quiet_flight} {flips} --rescue-after 100").stdout
+    expect shown.lines()[2].ends_with("  2, 7*, 30") and shown.lines()[3].ends_with("  7")
+    expect (total(shown, "pages repaired"), total(shown, "pages rescued")) == (4, 1)
+    expect total(shown, "pages uploaded") == 1
+  })
+}
+
+test "a recovery that waits for its next upload lists the lowest page as rescued" with scenarios {
+  with_tool(() => {
+    options = "{quiet_flight} {ruining(9)} {ruining(7)} --rescue-after 100 --upload-every 5000"
+    shown = run_command(options).stdout
+    expect shown.lines()[2] == "  A          1000         -           -         -  7*"
+    expect shown.contains("A is still looking for a good copy of page 9, and")
+  })
+}
+
+// B and C vouch for a wrong checkpoint, and then lose their own copies of its page.
+const wrong_checkpoint = "--pages 1 --command-every 5000 --checkpoint-every 1"
+  + " --flip 0:B:0:0 --flip 0:C:0:0 --flip 100:B:0:1 --flip 100:C:0:2"
+
+test "uploads that are refused are counted, 20 ticks apart by default, as messages too"
+    with scenarios {
+  with_tool(() => {
+    without = run_command("{quiet_flight} {wrong_checkpoint}").stdout
+    shown = run_command("{quiet_flight} {wrong_checkpoint} --rescue-after 100").stdout
+    expect total(shown, "pages rescued") == 0 and total(shown, "pages uploaded") == 89
+    expect total(shown, "messages sent") == total(without, "messages sent") + 89
+  })
+}
+
+fn total(shown: Str, label: Str) -> Int {
+  line = shown.lines().first_where(each => each.starts_with("  {label}  ")) else panic("no {label}")
+  line.trim().trim_prefix(label).trim().to_int() else panic("a total is a number")
 }

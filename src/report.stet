@@ -63,14 +63,19 @@ fn period_line(period: Period, end: Int) -> Text {
 }
 
 fn totals(flight: Simulation) -> Text {
-  counts: List<(Str, Int)> = [
+  var counts: List<(Str, Int)> = [
     ("ticks", flight.now),
-    (
-      "ticks with excess faults",
-      flight.faults.excess.sum(period => period.last - period.first + 1),
-    ),
+    ("ticks with excess faults", flight.excess_ticks()),
     ("bits flipped", flight.bits_flipped),
-    ("pages repaired", flight.recoveries.sum(recovery => recovery.repaired.size)),
+    ("pages repaired", flight.pages_repaired()),
+  ]
+
+  if flight.scenario.config.rescue_after is not none {
+    counts.push(("pages rescued", flight.pages_rescued()))
+    counts.push(("pages uploaded", flight.craft.pages_uploaded()))
+  }
+
+  counts += [
     ("messages sent", flight.craft.messages_sent()),
     ("messages dropped", flight.craft.messages_dropped()),
     ("commands issued", flight.station.commands.size),

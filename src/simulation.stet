@@ -146,6 +146,18 @@ pub fn Simulation.run(edit self, ticks: Size) {
   @record_unfinished_repair()
 }
 
+pub fn Simulation.excess_ticks(self) -> Int {
+  @faults.excess.sum(period => period.last - period.first + 1)
+}
+
+pub fn Simulation.pages_repaired(self) -> Int {
+  @recoveries.sum(recovery => recovery.repaired.size)
+}
+
+pub fn Simulation.pages_rescued(self) -> Int {
+  @recoveries.sum(recovery => recovery.repaired.count(fetch => fetch.source is :ground))
+}
+
 pub fn Simulation.wrong_results(self) -> Int {
   claim (result == 0) == @station.has_right_results(@scenario.config.page_count)
 
