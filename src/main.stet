@@ -1,4 +1,4 @@
-// The command, which runs one simulation and prints its report.
+// The command, which runs one simulation and prints its report, or many and prints a line for each.
 import cli
 import io
 import ./computer { Config, Interval }
@@ -7,28 +7,33 @@ import ./pages { PageCount }
 import ./report
 import ./simulation { Flip, Scenario, Simulation }
 
+type Runs = u64 where it >= 1
+
 // Simulates four flight computers that take turns to restart and repair their memory.
 data Options {
-  ticks: Size = 3000,  // how long to run
-  seed: u64 = 1,  // chooses the commands, the flips and the drops
-  pages: PageCount = 64,  // pages of memory in each computer
-  command_every: Interval = 4,  // ticks between commands
+  ticks: Size = 3000,               // how long to run
+  seed: u64 = 1,                    // chooses the commands, the flips and the drops
+  pages: PageCount = 64,            // pages of memory in each computer
+  command_every: Interval = 4,      // ticks between commands
   checkpoint_every: Interval = 16,  // commands between checkpoints
-  restart_every: Interval = 250,  // ticks from one computer's restart to the next one's
-  drop_chance: Chance = 0.1,  // the chance that a message is lost
-  flip_chance: Chance = 0.0005,  // the chance that a bit flips, per computer and tick
-  flips: List<Flip>,  // also flip this bit, as in 100:B:7:0
-  rescue_after: Interval?,  // ask the ground too for a page that peers haven't sent in N ticks
-  upload_every: Interval = 20,  // the fewest ticks between two pages from the ground
+  restart_every: Interval = 250,    // ticks from one computer's restart to the next one's
+  drop_chance: Chance = 0.1,        // the chance that a message is lost
+  flip_chance: Chance = 0.0005,     // the chance that a bit flips, per computer and tick
+  flips: List<Flip>,                // also flip this bit, as in 100:B:7:0
+  rescue_after: Interval?,          // ticks of asking peers for a page before asking the ground
+  upload_every: Interval = 20,      // the fewest ticks between two pages from the ground
+  runs: Runs?,                      // fly N seeds, up from --seed, and print a line of CSV for each
 }
   where flips.all(flip => flip.page < pages), "a --flip names a page that isn't below --pages",
-    flips.all(flip => flip.tick < ticks), "a --flip names a tick that isn't below --ticks"
+    flips.all(flip => flip.tick < ticks), "a --flip names a tick that isn't below --ticks",
+    runs is not some(count) or count - 1 <= u64.max_value() - seed,
+    "--runs would pass the largest seed"
 
 Options is cli.Cli { flips as "--flip TICK:COMPUTER:PAGE:BIT" }
 
-fn Options.scenario(self) -> Scenario {
+fn Options.scenario(self, seed: u64) -> Scenario {
   Scenario {
-    seed: @seed,
+    seed,
     config: Config {
       page_count: @pages,
       checkpoint_every: @checkpoint_every,
@@ -43,13 +48,24 @@ fn Options.scenario(self) -> Scenario {
   }
 }
 
+fn Options.fly(self, seed: u64) -> Simulation {
+  var flight = Simulation.new(@scenario(seed))
+  flight.run(@ticks)
+  flight
+}
+
+// Each flight is dropped, and its line written, before the next begins.
+fn print_flights(options: Options) {
+  runs = options.runs else return io.write_stdout(report.text(options.fly(options.seed)))
+  io.write_stdout(report.csv_header)
+  for offset in 0..runs {
+    io.write_stdout(report.csv_line(options.fly(options.seed + offset)))
+  }
+}
+
 fn main() -> u8 {
   options = cli.read<Options>("turns") catch e { return cli.report(e) }
-  var flight = Simulation.new(options.scenario())
-  flight.run(options.ticks)
-  io.write_stdout(report.text(flight)) catch e {
-    return io.report(3, "turns: output was lost: {e}")
-  }
+  print_flights(options) catch e { return io.report(3, "turns: output was lost: {e}") }
 
   0
 }

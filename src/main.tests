@@ -143,6 +143,9 @@ test "a bad option is refused" with scenarios {
     ("--restart-every 0", "--restart-every must be at least 1"),
     ("--rescue-after 0", "--rescue-after must be at least 1"),
     ("--upload-every 0", "--upload-every must be at least 1"),
+    ("--runs 0", "--runs must be at least 1"),
+    ("--seed 18446744073709551615 --runs 2", "--runs would pass the largest seed"),
+    ("--seed 2 --runs 18446744073709551615", "--runs would pass the largest seed"),
     ("--drop-chance 1.5", "--drop-chance: has to be from 0 to 1"),
     ("--flip 1:A:64:0", "a --flip names a page that isn't below --pages"),
     ("--flip 3000:A:0:0", "a --flip names a tick that isn't below --ticks"),
@@ -248,4 +251,70 @@ test "uploads that are refused are counted, 20 ticks apart by default, as messag
 fn total(shown: Str, label: Str) -> Int {
   line = shown.lines().first_where(each => each.starts_with("  {label}  ")) else panic("no {label}")
   line.trim().trim_prefix(label).trim().to_int() else panic("a total is a number")
+}
+
+const header = "seed,recoveries,pages repaired,pages rescued,excess ticks,wrong results,"
+  + "wrong checkpoints,recovering since"
+
+test "--runs prints a line for each seed" with scenarios {
+  (options, lines) = each(
+    (
+      "{ruining(7)} --runs 3",
+      "1,0,0,0,2800,0,0,1000\n2,0,0,0,2800,0,0,1000\n3,0,0,0,2800,0,0,1000",
+    ),
+    ("{ruining(7)} --seed 2 --runs 2 --rescue-after 100", "2,2,2,1,2800,0,0,\n3,2,2,1,2800,0,0,"),
+    (
+      "{ruining(7)} {ruining(9)} --runs 1 --rescue-after 100 --upload-every 5000",
+      "1,0,1,1,2800,0,0,1000",
+    ),
+    ("{wrong_checkpoint} --runs 1 --rescue-after 100", "1,0,0,0,2900,0,0,1000"),
+  )
+
+  with_tool(() => {
+    expect run_command("{quiet_flight} {options}")
+      == CommandResult { stdout: "{header}\n{lines}\n" }
+  })
+}
+
+test "--runs may end on the largest seed" with scenarios {
+  lines = "18446744073709551614,0,0,0,0,0,0,\n18446744073709551615,0,0,0,0,0,0,"
+  with_tool(() => {
+    expect run_command("--ticks 0 --seed 18446744073709551614 --runs 2")
+      == CommandResult { stdout: "{header}\n{lines}\n" }
+  })
+}
+
+// Works out a seed's line from the text of its report.
+fn line_from(seed: Int, shown: Str) -> Text {
+  rows = shown.lines().map(line => line.words().list()).filter(words => {
+    words.size >= 6 and words[0].size == 1 and words[1].to_int() is not none
+  })
+
+  counts = [
+    seed,
+    rows.count(words => words[2] != "-"),
+    total(shown, "pages repaired"),
+    shown.count("*"),
+    total(shown, "ticks with excess faults"),
+    total(shown, "wrong results accepted"),
+    total(shown, "wrong checkpoints restored"),
+  ]
+
+  if shown.contains("pages rescued") { expect total(shown, "pages rescued") == shown.count("*") }
+  since = rows.filter(words => words[2] == "-").map(words => "{words[1]}").join("")
+  "{counts.map(count => "{count}").join(",")},{since}"
+}
+
+test "each line of --runs agrees with that seed's own report" with scenarios {
+  rescue = each("", " --rescue-after 8 --upload-every 5")
+  damage = each("--flip-chance 0.01", "--flip 0:B:0:0 --flip 0:C:0:0 --flip 0:D:0:0")
+  options = "--ticks 640 --pages 2 --restart-every 100 --drop-chance 0.3 {damage}{rescue}"
+  with_tool(() => {
+    var expected = "{header}\n"
+    for seed in 5..10 {
+      expected.add("{line_from(seed, run_command("{options} --seed {seed}").stdout)}\n")
+    }
+
+    expect run_command("{options} --seed 5 --runs 5") == CommandResult { stdout: expected }
+  })
 }

@@ -10,6 +10,25 @@ pub fn text(flight: Simulation) -> Text {
   "Restarts\n{restarts(flight)}\nExcess faults\n{excess_faults(flight)}\nTotals\n{totals(flight)}"
 }
 
+pub const csv_header = "seed,recoveries,pages repaired,pages rescued,excess ticks,wrong results,"
+  + "wrong checkpoints,recovering since\n"
+
+pub fn csv_line(flight: Simulation) -> Text {
+  unfinished = flight.recoveries.first_where(recovery => recovery.rejoined is none)
+  cells: List<Text> = [
+    "{flight.scenario.seed}",
+    "{flight.recoveries.count(recovery => recovery.rejoined is not none)}",
+    "{flight.pages_repaired()}",
+    "{flight.pages_rescued()}",
+    "{flight.excess_ticks()}",
+    "{flight.wrong_results()}",
+    "{flight.wrong_checkpoints}",
+    if unfinished is some(recovery) { "{recovery.began}" } else { "" },
+  ]
+
+  "{cells.join(",")}\n"
+}
+
 fn restarts(flight: Simulation) -> Text {
   last = flight.recoveries.last() else return "  none\n"
   var rows: List<List<Text>> = [
