@@ -80,10 +80,21 @@ pub type Ground {
     }
   }
 
+  claim every method { @rescue_terms() == (old self).rescue_terms() }
+
   // An accepted result is final, and a command keeps its number.
   claim every method {
     (old @results).is_prefix_of(@results) and (old @commands).is_prefix_of(@commands)
   }
+
+// The number of pages and the gap between uploads, if rescue is on.
+pub spec fn Ground.rescue_terms(self) -> (Int, Int)? {
+  if @rescuer is some(rescuer) { (rescuer.archive.pages.size, rescuer.upload_every) } else { none }
+}
+
+pub spec fn Ground.upload_ticks(self) -> [Size] {
+  if @rescuer is some(rescuer) { rescuer.upload_ticks } else { [] }
+}
 
 pub spec fn has_voted(heard: [Downlink], id: Int, number: Int, value: u32) -> Bool {
   any message in heard { message.from == id and message.vote_on(number) == value }
@@ -177,6 +188,7 @@ fn Ground.note_restart(edit self, id: Id, restarts: Int) {
 
 pub fn Ground.receive(edit self, message: Downlink) -> Uplink {
   claim @heard == old @heard + [message] and @commands == old @commands
+  claim @upload_ticks() == (old self).upload_ticks()
 
   claim every id in 0..4 {
     @restarts[id]
@@ -269,6 +281,7 @@ pub fn Ground.receive(edit self, message: Downlink) -> Uplink {
 // The page to send at this tick, if there is one.
 pub fn Ground.upload(edit self, now: Size) -> Upload? {
   claim identical(self, Ground { ..old self, rescuer: @rescuer })
+  claim @upload_ticks() == (old self).upload_ticks() + if result is none { [] } else { [now] }
 
   // None is sent unasked, and each is the right page for the checkpoint that was asked about.
   claim if result is some(upload) {

@@ -91,6 +91,11 @@ pub fn Repair.note_questions(edit self, now: Int) {
     @wanted.get(node)?.checksum == (old @wanted).get(node)?.checksum
   }
 
+  // Asking again doesn't restart the wait.
+  claim every node, want in @wanted {
+    want.asked_at == ((old @wanted).get(node)?.asked_at else now)
+  }
+
   for _, edit want in @wanted { want.asked_at = want.asked_at else now }
 }
 

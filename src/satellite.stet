@@ -77,7 +77,7 @@ pub spec fn Satellite.withstands(self, faulty: Id, commands: [Command]) -> Bool 
 
 pub fn Satellite.new(config: Config, drop_chance: Chance, seed: u64) -> Satellite {
   claim result.follows([]) and result.page_count() == config.page_count
-  claim result.is_known_to([0; crew.size])
+  claim result.is_known_to([0; crew.size]) and result.pages_uploaded() == 0
   claim every faulty in 0..4 {
     result.is_only_hit_in(faulty) and result.withstands(faulty, [])
   }
@@ -125,6 +125,8 @@ pub fn Satellite.tick(edit self, now: Size, edit station: Ground) -> List<(Id, E
   claim station.commands == old station.commands and @follows(station.commands)
   claim if (old self).is_known_to(old station.restarts) { @is_known_to(station.restarts) }
   claim @hit == old @hit
+  claim station.rescue_terms() == (old station).rescue_terms()
+  claim is_released(@pages_uploaded() - (old self).pages_uploaded(), old station, station, now)
   claim every faulty in 0..4 {
     if (old self).withstands(faulty, station.commands)
         and (old station).has_heard_right_but_for(faulty, @page_count()) {
@@ -134,7 +136,7 @@ pub fn Satellite.tick(edit self, now: Size, edit station: Ground) -> List<(Id, E
   }
 
   @deliver_downlinks(now, edit station)
-  if station.upload(now) is some(upload) { @uploads.send(now, upload) }
+  @send_upload(now, edit station)
   @deliver_uplinks(now)
   @deliver_uploads(now)
   @deliver_letters(now)
@@ -151,6 +153,12 @@ pub fn Satellite.tick(edit self, now: Size, edit station: Ground) -> List<(Id, E
   events
 }
 
+// Whether the ground has released just this many uploads, none or one, and at this very tick.
+spec fn is_released(count: Int, before: Ground, after: Ground, now: Size) -> Bool {
+  (count == 0 and after.upload_ticks() == before.upload_ticks())
+    or (count == 1 and after.upload_ticks() == before.upload_ticks() + [now])
+}
+
 // Whether no bit has flipped since `before`, and it still follows and withstands all that it did.
 spec fn Satellite.keeps(self, before: Satellite, commands: [Command]) -> Bool {
   @hit == before.hit
@@ -163,6 +171,8 @@ spec fn Satellite.keeps(self, before: Satellite, commands: [Command]) -> Bool {
 
 fn Satellite.deliver_downlinks(edit self, now: Size, edit station: Ground) {
   claim station.commands == old station.commands and @keeps(old self, station.commands)
+  claim station.rescue_terms() == (old station).rescue_terms()
+  claim station.upload_ticks() == (old station).upload_ticks()
   claim if (old self).is_known_to(old station.restarts) { @is_known_to(station.restarts) }
   claim every faulty in 0..4 {
     if (old self).withstands(faulty, station.commands)
@@ -172,6 +182,14 @@ fn Satellite.deliver_downlinks(edit self, now: Size, edit station: Ground) {
   }
 
   for packet in @downlink.arrivals(now) { @uplink.send(now, station.receive(packet.message)) }
+}
+
+fn Satellite.send_upload(edit self, now: Size, edit station: Ground) {
+  claim identical(self, Satellite { ..old self, uploads: @uploads })
+  claim station.rescue_terms() == (old station).rescue_terms()
+  claim is_released(@pages_uploaded() - (old self).pages_uploaded(), old station, station, now)
+
+  if station.upload(now) is some(upload) { @uploads.send(now, upload) }
 }
 
 fn Satellite.deliver_uplinks(edit self, now: Size) {

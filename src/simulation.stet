@@ -84,6 +84,12 @@ pub type Simulation {
     }
   }
 
+  // Every upload is the rescuer's, and it keeps to this flight's options.
+  claim @craft.pages_uploaded() == @station.upload_ticks().size
+  claim if @station.rescue_terms() is some((page_count, upload_every)) {
+    page_count == @scenario.config.page_count and upload_every == @scenario.upload_every
+  }
+
   // The results that the flight is judged against are the right ones.
   claim @flawless.history == @station.commands and @flawless.has_right_pages()
   claim @flawless.pages.size == @craft.page_count()
@@ -111,6 +117,13 @@ pub proof fn old_votes_are_gone(flight: Simulation, id: Id, number: Int) {
         and message.restarts >= flight.craft.computers[id].recoveries()
     }
   }
+}
+
+// No two of a flight's uploads are closer than its options allow.
+pub proof fn uploads_are_spaced(flight: Simulation, earlier: Int, later: Int) {
+  require 0 <= earlier < later < flight.craft.pages_uploaded()
+  claim flight.station.upload_ticks()[later] - flight.station.upload_ticks()[earlier]
+    >= flight.scenario.upload_every
 }
 
 pub fn Simulation.new(scenario: Scenario) -> Simulation {
