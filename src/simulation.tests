@@ -285,11 +285,28 @@ test "lost requests and uploads are tried again, and every rule of rescue holds 
     == [0, 1, 3].map(page => Fetch { page, source: :ground })
 }
 
-test "the ground's page is refused where two peers have vouched for a wrong checkpoint" {
+// B and C vouch for a wrong checkpoint, and then lose their own copies of its page.
+fn wrong_checkpoint_trusted() -> Scenario {
   config = Config { page_count: 1, checkpoint_every: 1, restart_every: 100 }
   flips = [flip(0, 1, 0, 0), flip(0, 2, 0, 0), flip(50, 1, 0, 1), flip(50, 2, 0, 2)]
-  scenario = Scenario { ..quiet_but_for(flips), config, command_every: 5000 }
-  flight = flown(with_rescue(scenario, 30), 900)
+  Scenario { ..quiet_but_for(flips), config, command_every: 5000 }
+}
+
+test "the ground's page is refused where two peers have vouched for a wrong checkpoint" {
+  flight = flown(with_rescue(wrong_checkpoint_trusted(), 30), 900)
   expect flight.recoveries == [Recovery { computer: 0, began: 100 }]
   expect flight.craft.pages_uploaded() > 10
+}
+
+// Every upload is refused, and so changes nothing on board.
+test "uploads at every chance delay no command and no vote" {
+  scenario = Scenario { ..wrong_checkpoint_trusted(), command_every: 300, drop_chance: 0.2 }
+  var plain = Simulation.new(scenario), busy = Simulation.new(with_rescue(scenario, 1, 1))
+  for _ in 0..1500 {
+    plain.run(1)
+    busy.run(1)
+    expect busy.station.results == plain.station.results
+  }
+
+  expect busy.craft.pages_uploaded() > 200 and busy.station.results.size == 5
 }

@@ -30,8 +30,10 @@ done
 
 # A report that can't be written is an error.
 if [ -w /dev/full ]; then
-  status=0
-  "$PROGRAM" > /dev/full 2> out || status=$?
-  [ "$status" = 3 ] || { echo "expected exit code 3 on a full disk, but got $status"; exit 1; }
-  expect_line '^turns: output was lost: '
+  for options in '' '--runs 2'; do
+    status=0
+    "$PROGRAM" $options > /dev/full 2> out || status=$?
+    [ "$status" = 3 ] || { echo "expected exit code 3 on a full disk, but got $status"; exit 1; }
+    expect_line '^turns: output was lost: '
+  done
 fi

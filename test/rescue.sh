@@ -1,0 +1,18 @@
+#!/bin/sh
+# Runs the built program on long flights with rescue.
+set -eu
+
+expect_line() {
+  grep -qE -- "$1" out || { echo "expected a line like '$1', but got:"; tail -n 20 out; exit 1; }
+}
+
+# Without rescue, each of these missions waits for good for a page. slow/missions.sh flies all 40.
+"$PROGRAM" --ticks 100000 --flip-chance 0.01 --rescue-after 100 --seed 5 --runs 3 > out
+for seed in 5 6 7; do
+  expect_line "^$seed,39[0-9],[0-9]+,1,[0-9]+,[0-9]+,0,(99[0-9]{3})?\$"
+done
+
+# Some 28,000 uploads, all through a million ticks. This takes seconds.
+timeout 120 "$PROGRAM" --ticks 1000000 --flip-chance 0.01 --rescue-after 1 --upload-every 1 > out
+expect_line '^  pages uploaded +2[0-9]{4}$'
+expect_line '^  [A-D] +999[0-9]{3} +999[0-9]{3} '
