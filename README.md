@@ -36,14 +36,51 @@ more than one computer is damaged, or still has a wrong vote standing from when 
 promises no right answers then, though it usually pulls through. The last two totals say whether it
 did, judged against a memory that's never damaged.
 
-A million ticks take about three seconds, and each of `--pages` takes about 700 bytes. The exit code
-is 0 after any simulation, 2 for a bad option, 3 if the report can't be written, and 102 if memory
-runs out.
+A million ticks take about five seconds, and longer under heavy damage. Each of `--pages` takes about
+700 bytes, or 800 with rescue, and there's no limit on them. The exit code is 0 after any simulation,
+2 for a bad option, 3 if the output can't be written, and 102 if memory runs out.
+
+### Rescue
+With `--rescue-after N`, a recovering computer that has asked its peers for a page for N ticks asks
+the ground too, and takes the first good copy. The ground works the page out from the memory at
+launch and the commands. It uploads one page at a time, the lowest-numbered first, and at least
+`--upload-every` ticks apart (20 by default). Its page is checked like a peer's.
+
+A page from the ground has a star in its restart's row, as in `2, 7*, 30`. The totals gain `pages
+rescued`, which counts the stars, and `pages uploaded`, which also counts those lost or refused.
+
+### Many missions
+`--runs N` flies N seeds, counting up from `--seed`, and prints a line of CSV as each one ends:
+
+    $ tmp/main --ticks 100000 --flip-chance 0.01 --rescue-after 100 --seed 5 --runs 3
+    seed,recoveries,pages repaired,pages rescued,excess ticks,wrong results,wrong checkpoints,recovering since
+    5,398,3373,1,99874,0,0,99750
+    6,399,3337,1,99870,1,0,
+    7,399,3359,1,99938,0,0,
+
+`recoveries` counts those that finished, and `recovering since` is when an unfinished one began. The
+other counts are the report's totals.
+
+## Limits
+A recovery that can't finish holds up the rotation, and the report says what it's waiting for. That
+happens when:
+- no peer has a good copy of a page, and rescue is off
+- no two peers vouch for a checkpoint that the computer can reach, since the ground vouches for none
+- two peers have vouched for a wrong checkpoint and then lost a page of it, so that the ground's
+  page is refused
+- loss outruns the commands, which are then issued faster than they arrive, as with
+  `--drop-chance 0.8 --command-every 1`
+- bits flip faster than a computer can repair them, as with `--flip-chance 0.1`
+
+A replay fetches its commands from the ground again. So if long excess faults leave only an old
+checkpoint trusted, each recovery takes longer than the last, and results can stop though the
+rotation goes on. Rescue doesn't help there, as
+`--ticks 1000000 --flip-chance 0.01 --rescue-after 100 --seed 9` shows.
 
 ## What's proved
 *Right* means what src/ideal.stet says that an undamaged computer would hold.
 
-Of every flight, whichever messages are lost, late or reordered:
+Of every flight, with or without rescue, whichever messages are lost, late or reordered:
 - **No two computers are ever recovering at once.**
 - **If bits flip in only one computer, no wrong result is ever accepted,** however many flip.
 - **Every computer executes the ground's commands, each once and in order.** Only a recovery's
@@ -51,6 +88,7 @@ Of every flight, whichever messages are lost, late or reordered:
 - **Each accepted result was sent by two different computers, as their vote on that command.** It's
   then final, and the next result waits only while no two of the standing votes on it agree.
 - **Once a computer has rejoined, no vote from before its restart is left standing.**
+- **No two uploads are closer than `--upload-every` ticks.**
 - The count of wrong results is 0 exactly when every accepted result is right.
 
 Of each computer:
@@ -62,9 +100,13 @@ Of each computer:
   ground has announced to it since hearing of the restart. It keeps no result from before the check.
 - **The root covers every page,** so two memories that have the same root have the same pages. †
 - **A repair replaces only a page that failed its check, and only with the checkpoint's own page,**
-  whatever the peers send. †
+  whatever the peers or the ground send. † An upload changes nothing about turns or trust.
 - **After a check against a right root, its votes are right, and so is each checkpoint that it
   vouches for,** until a bit flips or its next check begins. †
+
+Of the ground:
+- **It uploads a page only to a computer that has asked for it,** and the page is right for the
+  checkpoint that was asked about. It's the lowest-numbered of those that are still requested.
 
 † Unless the pages or answers involved are a collision of SHA-256. The checksums are proved to be
 SHA-256 of the whole page, or of both children.
@@ -81,9 +123,12 @@ are checked at run time, and the program isn't proved never to panic.
   no excess faults, or when one lies outright.
 - That the report leaves out no tick of excess faults. A tick is proved to be recorded exactly when
   two computers are marked as damaged, but the marking and the printing are only tested.
+- That a computer asks the ground on time, that lost requests and uploads are tried again until a
+  page is rescued, and that no command or vote waits for an upload.
+- That each line of `--runs` agrees with its seed's report.
 - The rest of the report, that it's the same for the same options, and that restarts are on time.
 
 ## Where things are
 Each computer's rules are in src/computer.stet, which builds on rotation, trust, repair, memory and
-tree. None of those knows about the simulator, which is network, satellite, faults, simulation and
-report. NOTES.md has the open questions, and the model's assumptions.
+tree. The ground's are in ground, rescue and archive. None of those knows about the simulator, which
+is network, satellite, faults, simulation and report. NOTES.md has the model's assumptions.
