@@ -182,8 +182,25 @@ pub spec fn Ground.vote_of(self, id: Id, number: Int) -> u32? { (try @ballots.ge
 // A vote from before a restart may have come from damaged pages. If it were left standing, a
 // computer that got the same damage later could second it. The replay casts it again.
 fn Ground.note_restart(edit self, id: Id, restarts: Int) {
+  claim identical(self, Ground { ..old self, restarts: @restarts, ballots: @ballots })
+  claim every each in 0..4 {
+    @restarts[each] == (if each == id { restarts } else { (old @restarts)[each] })
+      and every number: Int {
+        @vote_of(each, number) == if each == id { none } else { (old self).vote_of(each, number) }
+      }
+  }
+
   @restarts[id] = restarts
   for _, edit ballot in @ballots { ballot[id] = none }
+}
+
+// Takes in all of a message but its restarts and its votes.
+fn Ground.hear(edit self, message: Downlink) {
+  claim identical(self, Ground { ..old self, heard: @heard, rescuer: @rescuer })
+  claim @heard == old @heard + [message] and @upload_ticks() == (old self).upload_ticks()
+
+  @heard = proof_only(@heard + [message])
+  if edit @rescuer is some(rescuer) { rescuer.hear(message.from, message.request) }
 }
 
 pub fn Ground.receive(edit self, message: Downlink) -> Uplink {
@@ -228,7 +245,7 @@ pub fn Ground.receive(edit self, message: Downlink) -> Uplink {
   claim result.quotes(@commands)
   claim result.issued == @commands.size and result.settled == @results.size
 
-  @heard = proof_only(@heard + [message])
+  @hear(message)
   if message.restarts > @restarts[message.from] { @note_restart(message.from, message.restarts) }
 
   // A message from before its sender's restart may have been overtaken.
@@ -259,8 +276,6 @@ pub fn Ground.receive(edit self, message: Downlink) -> Uplink {
     _ = @ballots.swap_remove(@results.size)
     @results.push(value)
   }
-
-  if edit @rescuer is some(rescuer) { rescuer.hear(message.from, message.request) }
 
   missing = if 0 <= message.next_command <= @commands.size {
     @commands[message.next_command..]
