@@ -270,6 +270,7 @@ fn Satellite.send_heartbeat(edit self, now: Size, id: Id) {
       ideal.agree(@page_count(), @computers[id].memory.history, commands)
     }
   } by {
+    // The ground's commands only extend those.
     ideal.past_is_fixed(@page_count(), @computers[id].memory.history, commands)
   }
 
