@@ -1,10 +1,12 @@
 # Notes
 
 ## Open questions about the spec
-None.
+- May an extra restart begin while another computer is recovering? The ticket puts it "at that tick",
+  but here it waits, to keep rules 1 and 5. With two computers away, one faulty peer could stop the
+  results and both recoveries, and three that were away together would wait for each other for good.
 
 ## Rules that must always hold
-1. A scheduled restart never begins while another computer is recovering.
+1. A restart, scheduled or extra, never begins while another computer is recovering.
 2. A checkpoint is trusted only when more peers vouch for it than may be faulty: two of the three.
 3. A computer votes again only after every page passes its check and later commands are replayed.
 4. Only damaged pages are fetched, and a bad copy from a peer never replaces a page.
@@ -15,6 +17,8 @@ None.
    The ground vouches for no checkpoint.
 9. Two uploads are never closer than `--upload-every` ticks, and none is sent unasked.
 10. Each line of `--runs` agrees with that seed's own report.
+11. An extra restart never begins before its tick, and never happens twice.
+12. No scheduled restart is skipped, brought forward or taken out of order because of an extra one.
 
 ## Other rules
 - A command adds to one of a page's sixteen 32-bit counters. Its result is the counter's new value.
@@ -27,8 +31,13 @@ None.
   the checksums, the saved old pages, the protocol's own state and the messages.
 - A computer doesn't look for damage between restarts. One that finds itself disagreeing with its
   peers carries on, and is outvoted until its turn.
-- Restart number n, from 1, is due at tick n × `--restart-every`. A late one begins as soon as its
-  computer hears that those before it have finished, so after a delay they come back to back.
+- Scheduled restart number n, from 1, is due at tick n × `--restart-every`.
+- Restarts, scheduled and extra, begin in the order in which they're due. A late one begins as soon
+  as its computer hears that those before it have finished, so after a delay they come back to back.
+- Of the restarts that are due at one tick, the extra ones go first, from A to D, and then the
+  scheduled one. But a computer's extra restart follows its own turn.
+- An extra restart that's still waiting when the flight ends has no row, and isn't counted.
+- The TICK of `--restart` is digits alone, with no sign.
 - Computers talk every 4 ticks, a message takes 1 to 5 ticks, and booting takes 10. A message holds
   at most 64 commands or votes.
 - A checkpoint is vouched for only once the ground has accepted the results before it.
