@@ -5,6 +5,7 @@ import ./ideal
 import ./memory { Memory }
 import ./messages { Letter, Status }
 import ./pages { Bit, Command, PageCount }
+import ./plan { Extra, Plan }
 import ./repair { Fetch, Repair }
 import ./rescue { Request, Upload }
 import ./rotation { Rotation }
@@ -27,6 +28,7 @@ pub data Config {
   restart_every: Interval,     // in ticks, from one computer's restart to the next one's
   // In ticks, from asking the peers for a page to asking the ground too. With none, it never does.
   rescue_after: Interval? = none,
+  extra_restarts: List<Extra> = [],  // in any order, and a repeat counts once
 }
 
 // A recovery goes through every phase after the first, in this order.
@@ -67,7 +69,7 @@ pub type Computer {
   settled: Int = 0,
 }
   claim @rotation.me == @id and @vouchers.me == @id
-  // A computer recovers only in its own turn.
+  // A computer recovers only when its own restart is next in the plan.
   claim @phase is :working or @rotation.is_my_turn()
   // It asks for no page but a damaged one.
   claim if @phase is :checking(job) { job.wants_only_damage(@memory.tree) }
@@ -118,7 +120,7 @@ pub fn Computer.new(id: Id, config: Config) -> Computer {
     id,
     config,
     memory: Memory.new(config.page_count),
-    rotation: Rotation.new(id),
+    rotation: Rotation.new(id, Plan.new(config.restart_every, config.extra_restarts)),
     vouchers: Vouchers.new(id),
   }
 }
@@ -203,7 +205,7 @@ pub fn Computer.step(edit self, now: Int) -> Event? {
 
   match @phase {
     :working => {
-      if @rotation.is_due(@id, now, @config.restart_every) and @rotation.is_my_turn() {
+      if @rotation.is_my_turn() and @rotation.is_anyone_due(now) {
         @restart(now)
         return :restarted
       }
@@ -324,7 +326,7 @@ fn Computer.agree_on_checkpoint(edit self) {
 
 fn Computer.forget_old_checkpoints(edit self, now: Int) {
   // A peer that's recovering may need any checkpoint that this computer has vouched for.
-  if @rotation.is_anyone_due(now, @config.restart_every) { return }
+  if @rotation.is_anyone_due(now) { return }
 
   // A computer whose damage has reached its checksums agrees on nothing newer, so its peers keep
   // its last good checkpoint for it.

@@ -15,8 +15,8 @@ type Bench {
   is_ground_silent: Bool = false,
 }
 
-fn Bench.new() -> Bench {
-  Bench { computers: List.filled_by(4, id => Computer.new(id, small)), station: Ground.new() }
+fn Bench.new(config: Config = small) -> Bench {
+  Bench { computers: List.filled_by(4, id => Computer.new(id, config)), station: Ground.new() }
 }
 
 // Each command adds 1 to the first counter of page 0.
@@ -347,6 +347,33 @@ test "no checkpoint is dropped during a peer's turn, nor afterward the one that 
   expect alone.checkpoint_at(0) is none and alone.checkpoint_at(4) == right_checkpoint(4)
 }
 
+fn with_extra(tick: Size, id: Id) -> Config {
+  Config { ..small, extra_restarts: [Extra { tick, computer: id }] }
+}
+
+test "no checkpoint is dropped from when a peer's extra restart is due until it has finished" {
+  var alone = Computer.new(1, with_extra(50, 3))
+  alone.send_commands(8)
+  for peer in [0, 2, 3] { alone.send_status(peer, [8], agreed: 8) }
+  _ = alone.step(50)
+  expect alone.agreed == [8; 4] and alone.checkpoint_at(0) == right_checkpoint(0)
+
+  alone.send_status(3, [4], recoveries: 1, agreed: 4)
+  _ = alone.step(70)
+  expect alone.checkpoint_at(0) is none and alone.checkpoint_at(4) == right_checkpoint(4)
+}
+
+test "a turn waits for word of an extra restart that its computer has heard nothing of" {
+  var bench = Bench.new(with_extra(99, 3))
+  bench.silenced = [3]
+  bench.run(300)
+  expect bench.events.all(((id, _)) => id == 3) and bench.events.last() == (3, :rejoined)
+
+  bench.silenced = []
+  bench.run(2)
+  expect bench.events.last() == (0, :restarted)
+}
+
 test "a checkpoint is vouched for only once its results are settled, even if it's agreed" {
   var alone = Computer.new(0, small)
   alone.send_commands(8, settled: 7)
@@ -420,7 +447,8 @@ fn lie(edit rng: random.Rng) -> Message {
 // The liar's own letters are lost, and each peer is told something else in their place. It also
 // gets its wrong vote in first.
 test "a computer that lies to everyone doesn't mislead the other three" (seed: u64, liar: Id) {
-  var bench = Bench.new(), rng = random.new(seed)
+  config = each(small, with_extra(200, 0), with_extra(301, 2))
+  var bench = Bench.new(config), rng = random.new(seed)
   bench.silenced = [liar]
   honest = [0, 1, 2, 3].filter(id => id != liar)
   bench.computers[honest[0]].flip(2, 100)

@@ -53,18 +53,36 @@ pub fn Plan.next(self, progress: Progress) -> Restart {
   :turn(progress.turns + 1)
 }
 
-pub fn Plan.is_due(self, restart: Restart, now: Size) -> Bool {
+pub spec fn Plan.tick_of(self, restart: Restart) -> Int {
+  match restart {
+    :turn(number) => number * @restart_every
+    :extra(extra) => extra.tick
+  }
+}
+
+pub fn Plan.is_due(self, restart: Restart, now: Int) -> Bool {
+  claim if now >= 0 { result == (now >= @tick_of(restart)) }
+
   match restart {
     :turn(number) => now / @restart_every >= number  // The product might not fit in an Int.
     :extra(extra) => now >= extra.tick
   }
 }
 
-pub fn Progress.pass(edit self, restart: Restart) {
+fn Progress.pass(edit self, restart: Restart) {
   match restart {
     :turn(_) => @turns += 1
     :extra(_) => @extras += 1
   }
 
   @restarts[restart.computer()] += 1
+}
+
+// Passes restarts until it comes to one that these counts don't show to have finished.
+pub fn Progress.catch_up(edit self, plan: Plan, finished: [Int; crew.size]) {
+  loop {
+    restart = plan.next(self)
+    if finished[restart.computer()] <= @restarts[restart.computer()] { return }
+    @pass(restart)
+  }
 }
