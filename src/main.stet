@@ -4,6 +4,7 @@ import io
 import ./computer { Config, Interval }
 import ./network { Chance }
 import ./pages { PageCount }
+import ./plan { Extra }
 import ./report
 import ./simulation { Flip, Scenario, Simulation }
 
@@ -17,6 +18,7 @@ data Options {
   command_every: Interval = 4,      // ticks between commands
   checkpoint_every: Interval = 16,  // commands between checkpoints
   restart_every: Interval = 250,    // ticks from one computer's restart to the next one's
+  restarts: List<Extra>,            // also restart this computer, as in 300:D
   drop_chance: Chance = 0.1,        // the chance that a message is lost
   flip_chance: Chance = 0.0005,     // the chance that a bit flips, per computer and tick
   flips: List<Flip>,                // also flip this bit, as in 100:B:7:0
@@ -26,10 +28,13 @@ data Options {
 }
   where flips.all(flip => flip.page < pages), "a --flip names a page that isn't below --pages",
     flips.all(flip => flip.tick < ticks), "a --flip names a tick that isn't below --ticks",
+    restarts.all(extra => extra.tick < ticks), "a --restart names a tick that isn't below --ticks",
     runs is not some(count) or count - 1 <= u64.max_value() - seed,
     "--runs would pass the largest seed"
 
-Options is cli.Cli { flips as "--flip TICK:COMPUTER:PAGE:BIT" }
+Options is cli.Cli {
+  flips as "--flip TICK:COMPUTER:PAGE:BIT", restarts as "--restart TICK:COMPUTER"
+}
 
 fn Options.scenario(self, seed: u64) -> Scenario {
   Scenario {
@@ -39,6 +44,7 @@ fn Options.scenario(self, seed: u64) -> Scenario {
       checkpoint_every: @checkpoint_every,
       restart_every: @restart_every,
       rescue_after: @rescue_after,
+      extra_restarts: @restarts,
     },
     command_every: @command_every,
     drop_chance: @drop_chance,

@@ -149,6 +149,8 @@ test "a bad option is refused" with scenarios {
     ("--drop-chance 1.5", "--drop-chance: has to be from 0 to 1"),
     ("--flip 1:A:64:0", "a --flip names a page that isn't below --pages"),
     ("--flip 3000:A:0:0", "a --flip names a tick that isn't below --ticks"),
+    ("--ticks 500 --restart 500:A", "a --restart names a tick that isn't below --ticks"),
+    ("--ticks 0 --restart 0:A --runs 2", "a --restart names a tick that isn't below --ticks"),
   )
 
   with_tool(() => {
@@ -287,7 +289,7 @@ test "--runs may end on the largest seed" with scenarios {
 // Works out a seed's line from the text of its report.
 fn line_from(seed: Int, shown: Str) -> Text {
   rows = shown.lines().map(line => line.words().list()).filter(words => {
-    words.size >= 6 and words[0].size == 1 and words[1].to_int() is not none
+    words.size >= 6 and words[0].trim_suffix("+").size == 1 and words[1].to_int() is not none
   })
 
   counts = [
@@ -308,7 +310,8 @@ fn line_from(seed: Int, shown: Str) -> Text {
 test "each line of --runs agrees with that seed's own report" with scenarios {
   rescue = each("", " --rescue-after 8 --upload-every 5")
   damage = each("--flip-chance 0.01", "--flip 0:B:0:0 --flip 0:C:0:0 --flip 0:D:0:0")
-  options = "--ticks 640 --pages 2 --restart-every 100 --drop-chance 0.3 {damage}{rescue}"
+  extras = each("", " --restart 30:C --restart 310:A")
+  options = "--ticks 640 --pages 2 --restart-every 100 --drop-chance 0.3 {damage}{rescue}{extras}"
   with_tool(() => {
     var expected = "{header}\n"
     for seed in 5..10 {
@@ -316,5 +319,88 @@ test "each line of --runs agrees with that seed's own report" with scenarios {
     }
 
     expect run_command("{options} --seed 5 --runs 5") == CommandResult { stdout: expected }
+  })
+}
+
+test "an extra restart goes exactly as a turn would, and its row has a plus" with scenarios {
+  options = "--ticks 700 --flip-chance 0 --flip 100:A:7:0 --flip 120:B:30:5 --flip 130:B:2:5"
+  with_tool(() => {
+    expect run_command("{options} --restart-every 1000 --restart 500:B --restart 250:A")
+      == CommandResult { stdout: two_damaged.replace("  A  ", "  A+ ").replace("  B  ", "  B+ ") }
+  })
+}
+
+const nothing_to_do = "--ticks 2000 --restart-every 5000 --drop-chance 0 --command-every 5000"
+
+test "every flight of --runs has the extra restarts, and counts them" with scenarios {
+  (options, runs, counts) = each(
+    (
+      "--ticks 900 --restart-every 1000 --flip 100:C:7:0 --flip 600:D:9:0 --restart 300:C",
+      3,
+      "1,1,0,0,0,0,",
+    ),
+    (
+      "--ticks 4900 --restart-every 1000 --flip 100:A:7:0 --flip 700:A:8:0 --flip 1200:D:9:0"
+        + " --flip 2500:D:10:0 --restart 1500:D --restart 500:A",
+      2,
+      "6,4,0,0,0,0,",
+    ),
+    (
+      "--ticks 1900 --restart-every 1000"
+        + " --restart 1005:A --restart 1000:A --restart 1005:A --restart 0:B",
+      2,
+      "4,0,0,0,0,0,",
+    ),
+    ("{nothing_to_do} {ruining(7)} --restart 400:C", 2, "0,0,0,1900,0,0,400"),
+    ("{nothing_to_do} {ruining(7)} --restart 400:C --rescue-after 100", 2, "1,1,1,1900,0,0,"),
+  )
+
+  lines = List.filled_by(runs, offset => "{1 + offset},{counts}\n").join("")
+  with_tool(() => {
+    expect run_command("{options} --flip-chance 0 --runs {runs}")
+      == CommandResult { stdout: "{header}\n{lines}" }
+  })
+}
+
+test "an unfinished extra restart has a plus only in its row, and holds up the rest"
+    with scenarios {
+  with_tool(() => {
+    shown = run_command("{quiet_flight} {ruining(7)} --restart 400:C --restart 500:B").stdout
+    expect shown.lines()[2] == "  C+          400         -           -         -  -"
+    expect shown.lines()[3].starts_with("  C is still looking for a good copy of page 7, and")
+    expect shown.count("+") == 1
+  })
+}
+
+test "an extra restart may be at the first tick or the last" with scenarios {
+  with_tool(() => {
+    expect run_command("--ticks 1 --restart 0:D").stdout.contains("\n  D+            0  ")
+    expect run_command("--ticks 200 --restart 199:B").stdout.contains("\n  B+          199  ")
+  })
+}
+
+test "a malformed extra restart is refused" with scenarios {
+  extra = each(
+    "100:E",
+    "100:a",
+    "100:AB",
+    "100:A+",
+    "100:",
+    ":A",
+    "100",
+    "A:100",
+    "100:A:0",
+    "-1:A",
+    "+1:A",
+    "1.5:A",
+    "9223372036854775807:A",
+    "99999999999999999999:A",
+  )
+
+  with_tool(() => {
+    outcome = run_command("--restart {extra}")
+    expect outcome.exit_code == 2 and outcome.stdout == ""
+    expect outcome.stderr.contains("--restart")
+      and outcome.stderr.contains("must be TICK:COMPUTER,")
   })
 }

@@ -5,6 +5,19 @@ import ./crew { Id }
 // A restart outside the rotation.
 pub data Extra { tick: Size, computer: Id }
 
+pub Extra is Shown {
+  fn text(self) -> Text { "{@tick}:{crew.name(@computer)}" }
+}
+
+pub Extra is FromText {
+  misfit = "must be TICK:COMPUTER, with a tick below --ticks and a computer from A to D"
+
+  fn read(text: Str) -> Extra? {
+    [tick, name] = text.split(':').list() else return none
+    Extra { tick: try Size.of(try tick.parse_digits(10)), computer: try crew.named(name) }
+  }
+}
+
 // The scheduled restarts are the turns, which are numbered from 1.
 pub type Restart = turn(Int) | extra(Extra)
 

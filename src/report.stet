@@ -45,7 +45,7 @@ fn restarts(flight: Simulation) -> Text {
 
 fn row(recovery: Recovery) -> List<Text> {
   [
-    crew.name(recovery.computer),
+    crew.name(recovery.computer) + if recovery.is_extra { "+" } else { "" },
     "{recovery.began}",
     or_dash(recovery.rejoined),
     or_dash(recovery.checkpoint),

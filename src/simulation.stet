@@ -45,6 +45,7 @@ pub data Scenario {
 pub data Recovery {
   computer: Id,
   began: Size,
+  is_extra: Bool = false,
   checkpoint: Int? = none,  // the one that its pages matched, once they did
   repaired: List<Fetch> = [],
   rejoined: Size? = none,
@@ -232,7 +233,11 @@ fn Simulation.has_wrong_open_vote(self, id: Id) -> Bool {
 
 // Recoveries never overlap, so an event that doesn't begin one belongs to the last.
 fn Simulation.record(edit self, id: Id, event: Event) {
-  if event is :restarted { @recoveries.push(Recovery { computer: id, began: @now }) }
+  if event is :restarted {
+    is_extra = @craft.computers[id].rotation.next() is :extra(_)
+    @recoveries.push(Recovery { computer: id, began: @now, is_extra })
+  }
+
   edit recovery = @recoveries[@recoveries.size - 1]
   match event {
     :restarted => {}
