@@ -1,5 +1,6 @@
 import ./faults { Period }
 import ./helpers { from_peers }
+import ./plan { Extra }
 
 fn quiet_but_for(take flips: List<Flip>) -> Scenario {
   config = Config { page_count: 4, checkpoint_every: 8, restart_every: 100 }
@@ -309,4 +310,95 @@ test "uploads at every chance delay no command and no vote" {
   }
 
   expect busy.craft.pages_uploaded() > 200 and busy.station.results.size == 5
+}
+
+fn with_extras(scenario: Scenario, given: [(Int, Int)]) -> Scenario {
+  extra_restarts = given.map(((tick, id)) => Extra { tick, computer: id })
+  Scenario { ..scenario, config: Config { ..scenario.config, extra_restarts } }
+}
+
+fn Simulation.order(self) -> Text {
+  @recoveries
+    .map(each => "{crew.name(each.computer)}{if each.is_extra { "+" } else { "" }}")
+    .join(" ")
+}
+
+// With no loss, word of a finished recovery takes a heartbeat and a message of up to 5 ticks.
+fn Recovery.closely_follows(self, earlier: Recovery) -> Bool {
+  earlier.rejoined is some(tick) and tick < @began <= tick + 4 + 5
+}
+
+test "an extra restart repairs its computer early, and leaves the turns where they were" {
+  scenario = quiet_but_for([flip(5, 3, 2, 0), flip(199, 1, 1, 0)])
+  flight = flown(with_extras(scenario, [(150, 3)]), 590)
+  expect flight.order() == "A D+ B C D A"
+  expect flight.recoveries.map(each => each.began) == [100, 150, 200, 300, 400, 500]
+  expect flight.recoveries[1].repaired == from_peers([2])
+  expect flight.excess_ticks() == 0 and flown(scenario, 590).excess_ticks() > 0
+}
+
+test "a restart that falls due during a recovery begins as soon as that's heard to be over" {
+  (tick, id, order, began) = each(
+    (99, 3, "D+ A B", 99),
+    (100, 3, "D+ A B", 100),
+    (101, 3, "A D+ B", 100),
+    (99, 0, "A+ A B", 99),
+    (100, 0, "A A+ B", 100),
+    (101, 0, "A A+ B", 100),
+  )
+
+  flight = flown(with_extras(quiet_but_for([]), [(tick, id)]), 290)
+  expect flight.order() == order
+  expect flight.recoveries[0].began == began and flight.recoveries[2].began == 200
+  expect flight.recoveries[1].closely_follows(flight.recoveries[0])
+}
+
+// If they all went at once, none would be left to vouch for a checkpoint.
+test "four extra restarts at one tick take turns, and results keep coming" {
+  scenario = quiet_but_for([flip(5, 3, 2, 0)])
+  flight = flown(with_extras(scenario, [(20, 3), (20, 1), (20, 0), (20, 2)]), 490)
+  expect flight.order() == "A+ B+ C+ D+ A B C D"
+  for at in 1..5 {
+    expect flight.recoveries[at].closely_follows(flight.recoveries[at - 1])
+  }
+
+  expect flight.longest_wait <= 2 * 4 + 3 * 5 and flight.wrong_results() == 0
+}
+
+type Early = Int where 0 <= it <= 40  // in tens of ticks, so that many fall on a turn's tick
+type Few = List<(Early, Id)> where it.size <= 12
+
+test "with one faulty computer and lost messages, every restart happens once, alone and not early" (
+  seed: u64,
+  loss: Level,
+  victim: Id,
+  drawn: Few,
+) {
+  given = drawn.map(((tens, id)) => (10 * tens, Int(id)))
+  scenario = Scenario {
+    ..quiet_but_for(battering(seed, [victim])),
+    seed,
+    drop_chance: F64(loss) / 10.0,
+  }
+
+  var flight = Simulation.new(with_extras(scenario, given))
+  while flight.recoveries.count(each => not each.is_extra) < 6 {
+    expect flight.now < 20_000
+    flight.run(1)
+    expect flight.craft.computers.count(each => each.is_recovering()) <= 1
+  }
+
+  for at, turn in flight.recoveries.filter(each => not each.is_extra) {
+    expect turn.computer == at % 4 and turn.began >= 100 * (at + 1)
+  }
+
+  for id in 0..4 {
+    ticks = Set.of(given).keys().filter(each => each.1 == id).map(each => each.0).sorted()
+    extras = flight.recoveries.filter(each => each.is_extra and each.computer == id)
+    expect extras.size == ticks.size
+    for at, extra in extras { expect extra.began >= ticks[at] }
+  }
+
+  expect flight.recoveries.all(each => each.computer == victim or each.repaired.is_empty())
+  expect flight.wrong_results() == 0 and flight.wrong_checkpoints == 0
 }
