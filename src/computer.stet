@@ -80,6 +80,7 @@ pub type Computer {
   }
 
   claim every method { @page_count() == (old self).page_count() }
+  claim every method { identical(@rotation.plan, old @rotation.plan) }
 
 pub spec fn Computer.page_count(self) -> Size { @memory.pages.size }
 

@@ -32,6 +32,9 @@ pub type Plan {
   pub readonly restart_every: Int,   // in ticks, from one turn to the next
   pub readonly extras: List<Extra>,  // in the order in which they happen
 } where restart_every >= 1
+  claim every later in 0..@extras.size {
+    every earlier in 0..later { @extras[earlier] != @extras[later] }
+  }
 
 // How far the plan has got.
 pub data Progress {
@@ -42,6 +45,8 @@ pub data Progress {
 
 pub fn Plan.new(restart_every: Int, extras: [Extra] = []) -> Plan {
   require restart_every >= 1
+  claim result.restart_every == restart_every
+  claim every extra: Extra { result.extras.has(extra) == extras.has(extra) }
 
   ordered = Set.of(extras).keys().sorted_by(extra => {
     (extra.tick, extra.turns_before(restart_every), extra.computer)
@@ -58,6 +63,12 @@ fn Extra.turns_before(self, restart_every: Int) -> Int {
 }
 
 pub fn Plan.next(self, progress: Progress) -> Restart {
+  claim if @extra_after(progress.turns, progress.extras) is some(extra) {
+    result == :extra(extra)
+  } else {
+    result is :turn(number) and number == progress.turns + 1
+  }
+
   if @extras.get(progress.extras) is some(extra)
       and extra.turns_before(@restart_every) <= progress.turns {
     return :extra(extra)
@@ -93,9 +104,69 @@ fn Progress.pass(edit self, restart: Restart) {
 
 // Passes restarts until it comes to one that these counts don't show to have finished.
 pub fn Progress.catch_up(edit self, plan: Plan, finished: [Int; crew.size]) {
+  proved require @is_in(plan) and every id in 0..4 { @restarts[id] <= finished[id] }
+  claim @is_in(plan) and every id in 0..4 { (old @restarts)[id] <= @restarts[id] <= finished[id] }
+  claim finished[plan.computer_at(@place())] == @restarts[plan.computer_at(@place())]
+
+  // It stays put unless the next restart has finished.
+  spec waited_for = plan.computer_at((old self).place())
+  claim if finished[waited_for] == (old @restarts)[waited_for] { self == old self }
+
   loop {
+    invariant @is_in(plan)
+      and every id in 0..4 { (old @restarts)[id] <= @restarts[id] <= finished[id] }
+    invariant if finished[waited_for] == (old @restarts)[waited_for] { self == old self }
+
     restart = plan.next(self)
     if finished[restart.computer()] <= @restarts[restart.computer()] { return }
     @pass(restart)
+  }
+}
+
+// A restart's *place* is the number of restarts, of either kind, before it in the plan.
+pub spec fn Progress.place(self) -> Int { @turns + @extras }
+
+// Whether it's what passing the plan's first restarts, each once and in order, would give.
+pub spec fn Progress.is_in(self, plan: Plan) -> Bool {
+  @extras == plan.extras_before(@place())
+    and every id in 0..4 { @restarts[id] == plan.restarts_before(@place(), id) }
+}
+
+pub spec fn Plan.extras_before(self, place: Int) -> Int {
+  claim 0 <= result <= max(place, 0)
+
+  if place <= 0 { return 0 }
+  extras = @extras_before(place - 1)
+  if @extra_after(place - 1 - extras, extras) is none { extras } else { extras + 1 }
+}
+
+// The extra restart that comes next after this many of each kind, unless a turn does.
+spec fn Plan.extra_after(self, turns: Int, extras: Int) -> Extra? {
+  extra = try @extras.get(extras)
+  next_turn = (turns + 1) * @restart_every
+  is_first = extra.tick < next_turn or (extra.tick == next_turn and extra.computer != turns % 4)
+  if is_first { extra } else { none }
+}
+
+// The restart at this place, if it's an extra one.
+pub spec fn Plan.extra_at(self, place: Int) -> Extra? {
+  @extra_after(place - @extras_before(place), @extras_before(place))
+}
+
+pub spec fn Plan.computer_at(self, place: Int) -> Int {
+  @extra_at(place)?.computer else ((place - @extras_before(place)) % 4)
+}
+
+pub spec fn Plan.restarts_before(self, place: Int, id: Int) -> Int {
+  if place <= 0 { return 0 }
+  @restarts_before(place - 1, id) + if @computer_at(place - 1) == id { 1 } else { 0 }
+}
+
+// So a computer's count of restarts tells which of its places it has passed.
+pub proof fn Plan.counts_grow(self, earlier: Int, later: Int, id: Int) {
+  require 0 <= earlier < later
+  claim @restarts_before(later, id) >= @restarts_before(earlier + 1, id)
+  claim if @computer_at(earlier) == id {
+    @restarts_before(later, id) > @restarts_before(earlier, id)
   }
 }

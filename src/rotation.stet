@@ -10,6 +10,13 @@ pub type Rotation {
   pub readonly finished: [Int; crew.size] = [0; crew.size],
   pub readonly progress: Progress = Progress {},  // as far as those counts take the plan
 }
+  // It has passed only restarts that are known to have finished, and stopped at one that isn't.
+  claim @progress.is_in(@plan) and @progress.restarts[@me] == @finished[@me]
+  claim every id in 0..4 { @progress.restarts[id] <= @finished[id] }
+  claim @progress.restarts[@plan.computer_at(@progress.place())]
+    == @finished[@plan.computer_at(@progress.place())]
+
+  claim every method { @me == old @me and identical(@plan, old @plan) }
 
 pub fn Rotation.new(me: Id, take plan: Plan) -> Rotation { Rotation { me, plan } }
 
@@ -38,16 +45,25 @@ pub fn Rotation.is_my_turn(self) -> Bool { @next().computer() == @me }
 pub fn Rotation.is_anyone_due(self, now: Int) -> Bool { @plan.is_due(@next(), now) }
 
 pub fn Rotation.finish_turn(edit self) {
+  proved require @is_my_turn()
+
   @finished[@me] += 1
   @progress.catch_up(@plan, @finished)
 }
 
-// Two computers that don't overstate their counts to each other never both have the turn, whatever
-// the other two have told them.
+// Two computers that share a plan, and don't overstate their counts to each other, never both have
+// the turn, whatever the other two have told them.
 pub proof fn turns_never_overlap(a: Rotation, b: Rotation) {
-  require a.me != b.me and a.plan == b.plan
+  require a.me != b.me and identical(a.plan, b.plan)
   require a.finished[b.me] <= b.finished[b.me] and b.finished[a.me] <= a.finished[a.me]
   claim not (a.is_my_turn() and b.is_my_turn())
+
+  // The one that's further on has passed the other's restart, and so takes it to have finished.
+  if a.progress.place() < b.progress.place() {
+    a.plan.counts_grow(a.progress.place(), b.progress.place(), a.me)
+  } else if b.progress.place() < a.progress.place() {
+    a.plan.counts_grow(b.progress.place(), a.progress.place(), b.me)
+  }
 }
 
 test "the turn goes round in order, once everyone has heard" {

@@ -7,12 +7,15 @@ import ./ideal
 import ./messages { Letter }
 import ./network { Chance, Link }
 import ./pages { Bit, Command }
+import ./plan { Plan }
 import ./rescue { Upload }
+import ./rotation
 
 const heartbeat_ticks = 4
 
 pub type Satellite {
   pub readonly computers: List<Computer>,
+  pub readonly plan: ProofOnly<Plan>,  // the one that they all have
   bus: Link<Letter>,
   downlink: Link<Downlink>,
   uplink: Link<Uplink>,
@@ -34,6 +37,7 @@ pub type Satellite {
   }
 
   claim every packet in @bus.in_flight { is_truthful(packet.message, @computers) }
+  claim every each in @computers { identical(each.rotation.plan, @plan) }
 
 spec fn is_truthful(letter: Letter, computers: [Computer]) -> Bool {
   if letter.message is :status(status) {
@@ -84,6 +88,7 @@ pub fn Satellite.new(config: Config, drop_chance: Chance, seed: u64) -> Satellit
 
   Satellite {
     computers: List.filled_by(crew.size, id => Computer.new(id, config)),
+    plan: proof_only(Plan.new(config.restart_every, config.extra_restarts)),
     bus: network.link(drop_chance, random.stream(seed, 0)),
     downlink: network.link(drop_chance, random.stream(seed, 1)),
     uplink: network.link(drop_chance, random.stream(seed, 2)),
@@ -234,7 +239,16 @@ fn Satellite.step_computer(edit self, now: Size, id: Id) -> Event? {
     if (old self).is_known_to(restarts) { @is_known_to(restarts) }
   }
 
-  @computers[id].step(now)
+  event = @computers[id].step(now)
+  prove every other in @computers {
+    other.id == id or other.phase is :working or @computers[id].phase is :working
+  } by {
+    if other.id != id {
+      rotation.turns_never_overlap(other.rotation, @computers[id].rotation)
+    }
+  }
+
+  event
 }
 
 fn Satellite.deliver(edit self, now: Size, letter: Letter) {
