@@ -108,6 +108,10 @@ pub spec fn Computer.is_safe_from(self, faulty: Id, commands: [Command]) -> Bool
     and (@phase is not :checking(job) or job.is_idle())
 }
 
+pub spec fn Computer.restarts_begun(self) -> Int {
+  @rotation.finished[@id] + if @phase is :working { 0 } else { 1 }
+}
+
 // How many of its restarts it takes the ground to have heard of.
 pub spec fn Computer.acknowledged(self) -> Int {
   if @phase is :working { return @rotation.finished[@id] }
@@ -142,6 +146,18 @@ pub fn Computer.flip(edit self, page_number: Size, bit: Bit) {
 
 // Does one tick's work. Nothing else moves a computer from one phase to the next.
 pub fn Computer.step(edit self, now: Int) -> Event? {
+  // It restarts exactly when its restart is next in the plan, and that one's tick has come.
+  claim if now >= 0 {
+    (result is some(:restarted))
+      == (old @phase is :working
+        and (old @rotation).is_my_turn()
+        and now >= @rotation.plan.tick_of((old @rotation).next()))
+  }
+
+  claim @restarts_begun()
+    == (old self).restarts_begun() + if result is some(:restarted) { 1 } else { 0 }
+  claim if result is some(:restarted) { identical(@rotation, old @rotation) }
+
   // A recovery takes up only a checkpoint that's trusted, and then keeps to it.
   claim if @phase.target() is some(checkpoint) {
     (old @phase).target() == checkpoint or (old @vouchers).trusts(checkpoint)
@@ -411,6 +427,16 @@ pub fn Computer.receive(edit self, letter: Letter) -> Letter? {
   // Nor can one speak for the ground, or for this computer.
   claim @agreed[@id] == (old @agreed)[@id]
   claim @issued == old @issued and @acknowledged() == (old self).acknowledged()
+
+  // A status can change only its own sender's count of recoveries, to the one that it gives.
+  claim @restarts_begun() == (old self).restarts_begun()
+    and @recoveries() == (old self).recoveries()
+  claim every peer in 0..4 {
+    @rotation.finished[peer] == (old @rotation).finished[peer]
+      or (peer == letter.from
+        and letter.message is :status(status)
+        and @rotation.finished[peer] == status.recoveries)
+  }
 
   // Only an answer during a check can touch the memory.
   claim @commands() == (old self).commands() and @results == old @results

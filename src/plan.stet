@@ -43,10 +43,13 @@ pub data Progress {
   restarts: [Int; crew.size] = [0; crew.size],  // of either kind, for each computer
 }
 
+pub spec fn Plan.is_made_of(self, restart_every: Int, extras: [Extra]) -> Bool {
+  @restart_every == restart_every and every extra: Extra { @extras.has(extra) == extras.has(extra) }
+}
+
 pub fn Plan.new(restart_every: Int, extras: [Extra] = []) -> Plan {
   require restart_every >= 1
-  claim result.restart_every == restart_every
-  claim every extra: Extra { result.extras.has(extra) == extras.has(extra) }
+  claim result.is_made_of(restart_every, extras)
 
   ordered = Set.of(extras).keys().sorted_by(extra => {
     (extra.tick, extra.turns_before(restart_every), extra.computer)
@@ -162,6 +165,13 @@ pub spec fn Plan.restarts_before(self, place: Int, id: Int) -> Int {
   @restarts_before(place - 1, id) + if @computer_at(place - 1) == id { 1 } else { 0 }
 }
 
+pub spec fn Plan.has_at(self, place: Int, restart: Restart) -> Bool {
+  match restart {
+    :turn(number) => @extra_at(place) is none and number == place - @extras_before(place) + 1
+    :extra(extra) => @extra_at(place) == extra
+  }
+}
+
 // So a computer's count of restarts tells which of its places it has passed.
 pub proof fn Plan.counts_grow(self, earlier: Int, later: Int, id: Int) {
   require 0 <= earlier < later
@@ -169,4 +179,12 @@ pub proof fn Plan.counts_grow(self, earlier: Int, later: Int, id: Int) {
   claim if @computer_at(earlier) == id {
     @restarts_before(later, id) > @restarts_before(earlier, id)
   }
+}
+
+// No extra restart has two places.
+pub proof fn Plan.never_repeats(self, earlier: Int, later: Int) {
+  require 0 <= earlier < later and @extra_at(earlier) is not none
+  claim @extra_at(later) != @extra_at(earlier)
+
+  prove every place in earlier + 1..=later { @extras_before(place) > @extras_before(earlier) }
 }

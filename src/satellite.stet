@@ -7,11 +7,14 @@ import ./ideal
 import ./messages { Letter }
 import ./network { Chance, Link }
 import ./pages { Bit, Command }
-import ./plan { Plan }
+import ./plan { Plan, Restart }
 import ./rescue { Upload }
 import ./rotation
 
 const heartbeat_ticks = 4
+
+// A computer began a restart at this tick, and took it to be this one of the plan's.
+pub data Start { computer: Id, tick: Size, restart: Restart }
 
 pub type Satellite {
   pub readonly computers: List<Computer>,
@@ -21,6 +24,7 @@ pub type Satellite {
   uplink: Link<Uplink>,
   uploads: Link<Upload>,  // apart from the uplink, so that no command waits for one
   hit: ProofOnly<List<Id>> = proof_only([]),  // the computer of each flip so far
+  pub readonly starts: ProofOnly<List<Start>> = proof_only([]),  // of every restart so far
 }
   claim @computers.size == crew.size
   claim every id, each in @computers { each.id == id and each.page_count() == @page_count() }
@@ -37,7 +41,19 @@ pub type Satellite {
   }
 
   claim every packet in @bus.in_flight { is_truthful(packet.message, @computers) }
-  claim every each in @computers { identical(each.rotation.plan, @plan) }
+
+  // The restarts so far are just the plan's first, in its order, and none began before its tick.
+  claim every method { identical(@plan, old @plan) }
+  claim every each in @computers {
+    identical(each.rotation.plan, @plan)
+      and each.restarts_begun() == @plan.restarts_before(@starts.size, each.id)
+  }
+
+  claim every place, start in @starts {
+    @plan.has_at(place, start.restart)
+      and start.computer == @plan.computer_at(place)
+      and start.tick >= @plan.tick_of(start.restart)
+  }
 
 spec fn is_truthful(letter: Letter, computers: [Computer]) -> Bool {
   if letter.message is :status(status) {
@@ -81,6 +97,7 @@ pub spec fn Satellite.withstands(self, faulty: Id, commands: [Command]) -> Bool 
 
 pub fn Satellite.new(config: Config, drop_chance: Chance, seed: u64) -> Satellite {
   claim result.follows([]) and result.page_count() == config.page_count
+  claim result.plan.is_made_of(config.restart_every, config.extra_restarts)
   claim result.is_known_to([0; crew.size]) and result.pages_uploaded() == 0
   claim every faulty in 0..4 {
     result.is_only_hit_in(faulty) and result.withstands(faulty, [])
@@ -233,13 +250,38 @@ fn Satellite.deliver_letters(edit self, now: Size) {
   }
 }
 
+// A working computer that takes its own restart to be next is right about that.
+proof fn Satellite.turn_is_real(self, id: Id) {
+  spec place = @computers[id].rotation.progress.place()
+  claim if @computers[id].phase is :working and @plan.computer_at(place) == id {
+    place == @starts.size
+  }
+
+  if place < @starts.size {
+    @plan.counts_grow(place, @starts.size, id)
+  } else if place > @starts.size {
+    // It would have passed a restart that hasn't begun.
+    spec next = @plan.computer_at(@starts.size)
+    @plan.counts_grow(@starts.size, place, next)
+    prove @computers[id].rotation.progress.restarts[next] <= @computers[next].recoveries()
+    prove @computers[next].restarts_begun() == @plan.restarts_before(@starts.size, next)
+  }
+}
+
 fn Satellite.step_computer(edit self, now: Size, id: Id) -> Event? {
   claim every commands: List<Command> { @keeps(old self, commands) }
   claim every restarts: [Int; crew.size] {
     if (old self).is_known_to(restarts) { @is_known_to(restarts) }
   }
 
+  proof @turn_is_real(id)
   event = @computers[id].step(now)
+  if event is some(:restarted) {
+    @starts = proof_only(
+      @starts + [Start { computer: id, tick: now, restart: @computers[id].rotation.next() }]
+    )
+  }
+
   prove every other in @computers {
     other.id == id or other.phase is :working or @computers[id].phase is :working
   } by {

@@ -73,6 +73,7 @@ pub type Simulation {
   // Every computer executes the ground's commands, each once and in order.
   claim @craft.follows(@station.commands)
   claim @craft.page_count() == @scenario.config.page_count
+  claim @craft.plan.is_made_of(@scenario.config.restart_every, @scenario.config.extra_restarts)
 
   // The ground has heard of a working computer's last restart, and so holds no vote from before it.
   claim @craft.is_known_to(@station.restarts)
@@ -125,6 +126,42 @@ pub proof fn uploads_are_spaced(flight: Simulation, earlier: Int, later: Int) {
   require 0 <= earlier < later < flight.craft.pages_uploaded()
   claim flight.station.upload_ticks()[later] - flight.station.upload_ticks()[earlier]
     >= flight.scenario.upload_every
+}
+
+// An extra restart was asked for, isn't early, and hasn't happened before.
+pub proof fn extras_happen_once(flight: Simulation, place: Int) {
+  require 0 <= place < flight.craft.starts.size
+
+  spec start = flight.craft.starts[place]
+  claim if start.restart is :extra(extra) {
+    flight.scenario.config.extra_restarts.has(extra)
+      and start.computer == extra.computer
+      and start.tick >= extra.tick
+      and every earlier in 0..place { flight.craft.starts[earlier].restart != start.restart }
+  } by {
+    prove every earlier in 0..place { flight.craft.starts[earlier].restart != start.restart } by {
+      if flight.craft.plan.extra_at(earlier) is not none {
+        flight.craft.plan.never_repeats(earlier, place)
+      }
+    }
+  }
+}
+
+// Whatever extra restarts come between them, the others go round from A, and none is early.
+pub proof fn turns_go_round(flight: Simulation, place: Int) {
+  require 0 <= place < flight.craft.starts.size
+
+  spec start = flight.craft.starts[place]
+  spec earlier_turns = flight.craft.starts[..place].count(each => each.restart is :turn(_))
+  claim if start.restart is :turn(_) {
+    start.computer == earlier_turns % 4
+      and start.tick >= (earlier_turns + 1) * flight.scenario.config.restart_every
+  }
+
+  prove every count in 0..=place {
+    flight.craft.starts[..count].count(each => each.restart is :turn(_))
+      == count - flight.craft.plan.extras_before(count)
+  }
 }
 
 pub fn Simulation.new(scenario: Scenario) -> Simulation {
