@@ -258,13 +258,13 @@ proof fn Satellite.turn_is_real(self, id: Id) {
   }
 
   if place < @starts.size {
+    // It would have begun that restart already, and so have a higher count.
     @plan.counts_grow(place, @starts.size, id)
   } else if place > @starts.size {
     // It would have passed a restart that hasn't begun.
     spec next = @plan.computer_at(@starts.size)
     @plan.counts_grow(@starts.size, place, next)
     prove @computers[id].rotation.progress.restarts[next] <= @computers[next].recoveries()
-    prove @computers[next].restarts_begun() == @plan.restarts_before(@starts.size, next)
   }
 }
 
@@ -285,6 +285,7 @@ fn Satellite.step_computer(edit self, now: Size, id: Id) -> Event? {
   prove every other in @computers {
     other.id == id or other.phase is :working or @computers[id].phase is :working
   } by {
+    // Both would have the turn, by the same plan.
     if other.id != id {
       rotation.turns_never_overlap(other.rotation, @computers[id].rotation)
     }
