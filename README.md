@@ -49,6 +49,26 @@ launch and the commands. It uploads one page at a time, the lowest-numbered firs
 A page from the ground has a star in its restart's row, as in `2, 7*, 30`. The totals gain `pages
 rescued`, which counts the stars, and `pages uploaded`, which also counts those lost or refused.
 
+### Extra restarts
+`--restart TICK:COMPUTER` gives that computer an extra restart, and can be repeated. It uses up no
+turn, and its row has a plus. Without it, this flight has excess faults from tick 600 to 1074:
+
+    $ tmp/main --ticks 1200 --flip-chance 0 --flip 100:D:7:0 --flip 600:A:9:0 --restart 300:D
+    Restarts
+      computer  began  rejoined  checkpoint  replayed  repaired pages
+      A           250       275          48        20  -
+      D+          300       371          64        28  7
+      B           500       520         112        18  -
+      C           750       770         176        16  -
+      D          1000      1026         240        16  -
+
+    Excess faults
+      none
+    ...
+
+Only one computer recovers at a time. So an extra restart waits for any restart that was due before
+it and hasn't finished, and a turn waits for an extra restart in the same way.
+
 ### Many missions
 `--runs N` flies N seeds, counting up from `--seed`, and prints a line of CSV as each one ends:
 
@@ -72,6 +92,9 @@ happens when:
   `--drop-chance 0.8 --command-every 1`
 - bits flip faster than a computer can repair them, as with `--flip-chance 0.1`
 
+An extra restart doesn't jump the queue. If turns fall due faster than recoveries finish, it waits
+for all that are overdue, so with `--restart-every 10 --restart 300:D` it begins at tick 1129.
+
 A replay fetches its commands from the ground again. So if long excess faults leave only an old
 checkpoint trusted, each recovery takes longer than the last, and results can stop though the
 rotation goes on. Rescue doesn't help there, as
@@ -80,8 +103,11 @@ rotation goes on. Rescue doesn't help there, as
 ## What's proved
 *Right* means what src/ideal.stet says that an undamaged computer would hold.
 
-Of every flight, with or without rescue, whichever messages are lost, late or reordered:
+Of every flight, with or without rescue or extra restarts, whichever messages are lost, late or reordered:
 - **No two computers are ever recovering at once.**
+- **An extra restart never begins before its tick, or happens twice,** and each was asked for.
+- **The scheduled restarts go round A, B, C, D with none skipped or early,** whatever extra ones come
+  between them.
 - **If bits flip in only one computer, no wrong result is ever accepted,** however many flip.
 - **Every computer executes the ground's commands, each once and in order.** Only a recovery's
   rollback goes back, and the replay takes up from just there.
@@ -125,10 +151,12 @@ are checked at run time, and the program isn't proved never to panic.
   two computers are marked as damaged, but the marking and the printing are only tested.
 - That a computer asks the ground on time, that lost requests and uploads are tried again until a
   page is rescued, and that no command or vote waits for an upload.
+- That every extra restart does happen, in the order of the ticks, and that its row has the plus.
 - That each line of `--runs` agrees with its seed's report.
 - The rest of the report, that it's the same for the same options, and that restarts are on time.
 
 ## Where things are
-Each computer's rules are in src/computer.stet, which builds on rotation, trust, repair, memory and
-tree. The ground's are in ground, rescue and archive. None of those knows about the simulator, which
-is network, satellite, faults, simulation and report. NOTES.md has the model's assumptions.
+Each computer's rules are in src/computer.stet, which builds on plan, rotation, trust, repair,
+memory and tree. The ground's are in ground, rescue and archive. None of those knows about the
+simulator, which is network, satellite, faults, simulation and report. NOTES.md has the model's
+assumptions.
