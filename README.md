@@ -101,38 +101,49 @@ rotation goes on. Rescue doesn't help there, as
 `--ticks 1000000 --flip-chance 0.01 --rescue-after 100 --seed 9` shows.
 
 ## What's proved
-*Right* means what src/ideal.stet says that an undamaged computer would hold.
+*Right* means what an undamaged computer would hold or answer, as src/ideal.stet defines it. A *vote*
+is a computer's answer to a command, and a *root* is the checksum at the top of its tree of pages.
+
+The proofs take it that bits flip only in the working pages, as in the simulator. They don't cover
+damage to checksums, saved old pages, messages, or a computer's record of whose turn it is.
 
 Of every flight, with or without rescue or extra restarts, whichever messages are lost, late or reordered:
 - **No two computers are ever recovering at once.**
 - **An extra restart never begins before its tick, or happens twice,** and each was asked for.
 - **The scheduled restarts go round A, B, C, D with none skipped or early,** whatever extra ones come
   between them.
-- **If bits flip in only one computer, no wrong result is ever accepted,** however many flip.
+- **If only one computer is hit in the whole flight, no wrong result is ever accepted,** however many
+  of its bits flip.
 - **Every computer executes the ground's commands, each once and in order.** Only a recovery's
   rollback goes back, and the replay takes up from just there.
 - **Each accepted result was sent by two different computers, as their vote on that command.** It's
-  then final, and the next result waits only while no two of the standing votes on it agree.
-- **Once a computer has rejoined, no vote from before its restart is left standing.**
-- **No two uploads are closer than `--upload-every` ticks.**
+  then final. The next result is accepted as soon as the ground holds two votes on it that agree.
+- **Once a computer has rejoined, the ground holds no open vote from before its restart.** Such a
+  vote can still count during the recovery, until the ground hears of the restart.
+- **No two uploads are sent less than `--upload-every` ticks apart.**
 - The count of wrong results is 0 exactly when every accepted result is right.
 
 Of each computer:
 - **A checkpoint is trusted exactly when two different peers vouch for it,** and only a trusted one is
-  agreed on or recovered to. A computer's own word doesn't count, nor does a status that's known to
+  agreed on or recovered to. A computer's own word doesn't count, nor does a message that's known to
   be from before its sender's last recovery.
-- **A recovering computer casts no vote and vouches for nothing.** It rejoins only after its pages,
-  hashed afresh, have given that checkpoint's root, and it has then executed as many commands as the
-  ground has announced to it since hearing of the restart. It keeps no result from before the check.
+- **A recovering computer sends no vote and vouches for nothing.**
+- **It rejoins only after its pages pass their check and later commands are replayed.** The check
+  hashes every page afresh, and has to give the trusted checkpoint's root. The replay goes as far as
+  the latest command that the ground has told it of, in a reply that knows of the restart. No result
+  from before the check is kept.
 - **The root covers every page,** so two memories that have the same root have the same pages. †
 - **A repair replaces only a page that failed its check, and only with the checkpoint's own page,**
   whatever the peers or the ground send. † An upload changes nothing about turns or trust.
-- **After a check against a right root, its votes are right, and so is each checkpoint that it
-  vouches for,** until a bit flips or its next check begins. †
+- **Once it has passed a check against a right checkpoint, its votes are right, and so is each
+  checkpoint that it vouches for,** until one of its bits flips or its next check begins. † A trusted
+  checkpoint can be wrong, if two peers have the same damage.
 
 Of the ground:
-- **It uploads a page only to a computer that has asked for it,** and the page is right for the
-  checkpoint that was asked about. It's the lowest-numbered of those that are still requested.
+- **It uploads a page only to a computer that has asked for it at some time,** and the page is right
+  for the checkpoint that was asked about.
+- **It uploads the lowest-numbered page on its list of requested pages.** That the list follows the
+  last request that it heard, and so drops a page that's no longer wanted, is only tested.
 
 † Unless the pages or answers involved are a collision of SHA-256. The checksums are proved to be
 SHA-256 of the whole page, or of both children.
@@ -148,10 +159,12 @@ are checked at run time, and the program isn't proved never to panic.
 - That results and checkpoints stay right when several computers are damaged one after another, with
   no excess faults, or when one lies outright.
 - That the report leaves out no tick of excess faults. A tick is proved to be recorded exactly when
-  two computers are marked as damaged, but the marking and the printing are only tested.
+  two or more computers are marked as damaged, but the marking and the printing are only tested.
 - That a computer asks the ground on time, that lost requests and uploads are tried again until a
   page is rescued, and that no command or vote waits for an upload.
-- That every extra restart does happen, in the order of the ticks, and that its row has the plus.
+- That extra restarts do happen, in the order of their ticks, and that their rows have the plus. One
+  that's still waiting when the flight ends is left out of the report.
+- That the options are read correctly, and handed to the flight that the proofs are about.
 - That each line of `--runs` agrees with its seed's report.
 - The rest of the report, that it's the same for the same options, and that restarts are on time.
 
