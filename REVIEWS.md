@@ -45,3 +45,50 @@ Each of these is allowed by README.md or NOTES.md, or left open by them, but cou
    `--ticks 1000000 --pages 65536 --restart-every 100000` takes 1.4 GB, against 77 MB with
    `--flip-chance 0`. `--ticks 1000000 --restart-every 10000000 --checkpoint-every 1 --command-every 1`
    takes 2.5 GB for 64 pages. Should that be bounded, or listed under Limits?
+
+## 2027-01-09, at 9c14562 (second review: speed, older reports and progress)
+**Two bugs were found, both of speed.** No wrong answer or panic was seen. The times are from
+`stet build`, with a machine on which `--ticks 1000000` alone takes 2 s.
+
+### Bugs
+1. **A flight whose recovery is stuck can take minutes, though all that it does is wait.**
+   - Input: `--ticks 1000000 --pages 16384 --flip-chance 0.01 --restart-every 250000 --checkpoint-every 1`
+   - Right: a report in seconds. A has repaired all that it can by tick 260,000, and from then on
+     waits for pages 6105 and 12008. With `--checkpoint-every 1000`, it waits for the same two pages,
+     as many messages are sent (5.6 million), and the flight takes 4 s. With `--rescue-after 100`
+     added instead, it has all three recoveries and the same frequent checkpoints, and takes 19 s.
+   - Seen: 114 s, of which the first 260,000 ticks take 4 s.
+   - The default `--checkpoint-every` does it too, with more pages to wait for.
+     `--ticks 1000000 --pages 16384 --flip-chance 0.05 --restart-every 250000` takes over 5 minutes,
+     against 16 s with `--checkpoint-every 1000`, where A is stuck as well.
+2. **With rescue and very heavy damage, a million ticks take minutes.**
+   - Input: `--ticks 1000000 --pages 4096 --flip-chance 0.3 --rescue-after 100`
+   - Right: a report in seconds. The rescue ticket (b9858fb) says "A million ticks should still take
+     seconds, however many pages are uploaded." Without `--rescue-after`, this flight takes 4 s.
+     README.md does say "longer under heavy damage", but the ticket makes no such exception.
+   - Seen: 164 s, with 48,970 uploads and 165 million messages. With `--flip-chance 1` it took nearly
+     8 minutes beside other runs, with 49,729 uploads and 608 million messages.
+
+### What was tried
+- About 30 flights of a million ticks that combine many pages, heavy damage, rare restarts, frequent
+  checkpoints and rescue. Both bugs came from these.
+- 2,500 drawn flights against builds from before rescue (a1b053d) and before extra restarts (1c97ddf).
+  Every report is the same, byte for byte, with rescue off and on, and a default flight is as fast.
+  In the 1,929 with rescue on and no upload, rescue changed nothing but its two totals.
+- 12,000 drawn flights with none, one or two computers damaged in different ways, up to 60% loss,
+  extra restarts, and rescue on and off. None had a wrong result or checkpoint. Seven, each with two
+  computers damaged, ended in a long replay or with results behind, and all seven had caught up by
+  tick 100,000.
+- 33 odd command lines, such as `nan`, signs, commas, other scripts' digits and repeated options.
+  Each was read sensibly or refused with exit code 2.
+- `--runs` into a pipe, which gets each line as its flight ends.
+
+### For the owner to decide
+The four cases above still stand. These two are new.
+
+5. **Time grows with `--pages` even when nothing is damaged,** since every recovery checks every page.
+   `--ticks 1000000 --pages 65536 --flip-chance 0` takes 95 s. README.md says that a million ticks
+   take about five seconds, and names only heavy damage as slowing them. Should it name pages too?
+6. **A long list of `--flip` options slows a long flight.** A million ticks with rescue take 2 s with
+   2,000 of them, and 16 s with 40,000, which is as many flips as `--flip-chance 0.01` makes. Is
+   replaying a recorded list of flips a use that should be fast?
