@@ -372,6 +372,106 @@ test "an unfinished extra restart has a plus only in its row, and holds up the r
   })
 }
 
+const silent_flight = "--ticks 300 --drop-chance 1 --flip-chance 0"
+  + " --restart 250:A --restart 250:B --restart 100:C --restart 250:B --restart 120:D"
+
+test "extra restarts that never began are named, in the order in which they would have"
+    with scenarios {
+  (options, stdout) = each(
+    ("--ticks 400 --flip-chance 0 --restart-every 10 --restart 300:D --restart 15:C", in_a_backlog),
+    (silent_flight, behind_a_stuck_recovery),
+    ("--ticks 277 --flip-chance 0 --restart 276:C", before_word_of_a_recovery),
+  )
+
+  with_tool(() => { expect run_command(options) == CommandResult { stdout } })
+}
+
+const in_a_backlog = """
+  Restarts
+    computer  began  rejoined  checkpoint  replayed  repaired pages
+    A            10        49           0        12  -
+    C+           55        83           0        20  -
+    B            85       108          16        11  -
+    C           112       137          16        18  -
+    D           141       166          32         9  -
+    A           170       198          32        18  -
+    B           201       228          48         9  -
+    C           229       256          48        15  -
+    D           258       277          64         5  -
+    A           285       314          64        14  -
+    B           320       345          80         6  -
+    C           349       375          80        14  -
+    D           377         -          80         -  -
+    D is still replaying commands, and later restarts wait for it.
+    Extra restarts that never began: 300:D
+
+  Excess faults
+    none
+
+  Totals
+    ticks                        400
+    ticks with excess faults       0
+    bits flipped                   0
+    pages repaired                 0
+    messages sent               1812
+    messages dropped             185
+    commands issued              100
+    results accepted              98
+    longest wait for a result     17
+    wrong results accepted         0
+    wrong checkpoints restored     0
+
+  """
+
+const behind_a_stuck_recovery = """
+  Restarts
+    computer  began  rejoined  checkpoint  replayed  repaired pages
+    C+          100         -           -         -  -
+    C is still waiting for two peers to vouch for a checkpoint, and later restarts wait for it.
+    Extra restarts that never began: 120:D, 250:B, 250:A
+
+  Excess faults
+    none
+
+  Totals
+    ticks                        300
+    ticks with excess faults       0
+    bits flipped                   0
+    pages repaired                 0
+    messages sent               1188
+    messages dropped            1188
+    commands issued               75
+    results accepted               0
+    longest wait for a result    299
+    wrong results accepted         0
+    wrong checkpoints restored     0
+
+  """
+
+const before_word_of_a_recovery = """
+  Restarts
+    computer  began  rejoined  checkpoint  replayed  repaired pages
+    A           250       275          48        20  -
+    Extra restarts that never began: 276:C
+
+  Excess faults
+    none
+
+  Totals
+    ticks                        277
+    ticks with excess faults       0
+    bits flipped                   0
+    pages repaired                 0
+    messages sent               1353
+    messages dropped             140
+    commands issued               70
+    results accepted              67
+    longest wait for a result     13
+    wrong results accepted         0
+    wrong checkpoints restored     0
+
+  """
+
 test "an extra restart may be at the first tick or the last" with scenarios {
   with_tool(() => {
     expect run_command("--ticks 1 --restart 0:D").stdout.contains("\n  D+            0  ")
