@@ -1,5 +1,6 @@
 // These tests run the real main on a simulated machine.
 import server/scenarios { CommandResult, run_command }
+import ./crew
 
 fn with_tool(scene: fn()) { scenarios.run(main, autostart: false, files: [], scene) }
 
@@ -286,12 +287,22 @@ test "--runs may end on the largest seed" with scenarios {
   })
 }
 
-// Works out a seed's line from the text of its report.
-fn line_from(seed: Int, shown: Str) -> Text {
-  rows = shown.lines().map(line => line.words().list()).filter(words => {
+// The words of each restart's row.
+fn rows_of(shown: Str) -> List<List<Str>> {
+  shown.lines().map(line => line.words().list()).filter(words => {
     words.size >= 6 and words[0].trim_suffix("+").size == 1 and words[1].to_int() is not none
   })
+}
 
+// The extra restarts that are named as never begun.
+fn never_begun(shown: Str) -> List<Str> {
+  names = shown.cut_text("\n  Extra restarts that never began: ").1 else return []
+  names.cut_text("\n\nExcess faults\n").0.split_text(", ").list()
+}
+
+// Works out a seed's line from the text of its report.
+fn line_from(seed: Int, shown: Str) -> Text {
+  rows = rows_of(shown)
   counts = [
     seed,
     rows.count(words => words[2] != "-"),
@@ -471,6 +482,45 @@ const before_word_of_a_recovery = """
     wrong checkpoints restored     0
 
   """
+
+type Tens = Int where 0 <= it <= 20  // of ticks, so that many restarts fall on one tick
+type Tenths = Int where 0 <= it <= 10
+type Few = List<(Tens, crew.Id)> where it.size <= 10
+
+// A short flight, which may end at any stage of a recovery, or in a backlog of them.
+data Drawn { extras: Few, turn_gap: Tens, last_ticks: u8, loss: Tenths }
+
+fn Drawn.restart_every(self) -> Int { 10 * (1 + @turn_gap) }
+
+fn Drawn.options(self) -> Text {
+  ticks = 10 * (@extras.map(extra => extra.0).max() else 0) + 1 + Int(@last_ticks)
+  extras = @extras.map(((tens, id)) => " --restart {10 * tens}:{crew.name(id)}").join("")
+  "--ticks {ticks} --pages 2 --restart-every {@restart_every()} --drop-chance {F64(@loss) / 10.0}"
+    + extras
+}
+
+// By their ticks, and then from A to D, but last of all for the computer whose turn is at that
+// tick.
+fn Drawn.extras_in_order(self) -> List<Extra> {
+  asked = Set.of(@extras).keys().map(((tens, computer)) => Extra { tick: 10 * tens, computer })
+  asked.sorted_by(extra => {
+    has_turn = extra.tick % (4 * @restart_every()) == (extra.computer + 1) % 4 * @restart_every()
+    (extra.tick, extra.tick > 0 and has_turn, extra.computer)
+  })
+}
+
+test "every extra restart has a row or is named as never begun, and never both" (
+  drawn: Drawn,
+  seed: u64,
+) with scenarios {
+  asked = drawn.extras_in_order()
+  with_tool(() => {
+    shown = run_command("{drawn.options()} --seed {seed}").stdout
+    begun = rows_of(shown).filter(words => words[0].ends_with("+")).map(words => "{words[0]}")
+    expect begun == asked.first_items(begun.size).map(extra => "{crew.name(extra.computer)}+")
+    expect never_begun(shown).map(name => "{name}") == asked[begun.size..].map(extra => "{extra}")
+  })
+}
 
 test "an extra restart may be at the first tick or the last" with scenarios {
   with_tool(() => {
