@@ -1,9 +1,7 @@
 # Notes
 
 ## Open questions about the spec
-- May an extra restart begin while another computer is recovering? The ticket puts it "at that tick",
-  but here it waits, to keep rules 1 and 5. With two computers away, one faulty peer could stop the
-  results and both recoveries, and three that were away together would wait for each other for good.
+None.
 
 ## Rules that must always hold
 1. A restart, scheduled or extra, never begins while another computer is recovering.
@@ -19,6 +17,7 @@
 10. Each line of `--runs` agrees with that seed's own report.
 11. An extra restart never begins before its tick, and never happens twice.
 12. No scheduled restart is skipped, brought forward or taken out of order because of an extra one.
+13. Every extra restart that was asked for has a row or is named as never begun, and never both.
 
 ## Other rules
 - A command adds to one of a page's sixteen 32-bit counters. Its result is the counter's new value.
@@ -36,7 +35,6 @@
   as its computer hears that those before it have finished, so after a delay they come back to back.
 - Of the restarts that are due at one tick, the extra ones go first, from A to D, and then the
   scheduled one. But a computer's extra restart follows its own turn.
-- An extra restart that's still waiting when the flight ends has no row, and isn't counted.
 - The TICK of `--restart` is digits alone, with no sign.
 - Computers talk every 4 ticks, a message takes 1 to 5 ticks, and booting takes 10. A message holds
   at most 64 commands or votes.

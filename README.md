@@ -67,7 +67,10 @@ turn, and its row has a plus. Without it, this flight has excess faults from tic
     ...
 
 Only one computer recovers at a time. So an extra restart waits for any restart that was due before
-it and hasn't finished, and a turn waits for an extra restart in the same way.
+it and hasn't finished, and a turn waits for an extra restart in the same way. If the flight ends
+first, the last line under Restarts names them, in the order in which they would have begun:
+
+      Extra restarts that never began: 120:D, 250:B, 250:A
 
 ### Many missions
 `--runs N` flies N seeds, counting up from `--seed`, and prints a line of CSV as each one ends:
@@ -110,6 +113,8 @@ damage to checksums, saved old pages, messages, or a computer's record of whose 
 Of every flight, with or without rescue or extra restarts, whichever messages are lost, late or reordered:
 - **No two computers are ever recovering at once.**
 - **An extra restart never begins before its tick, or happens twice,** and each was asked for.
+- **An extra restart that was asked for is listed as never begun exactly when it hasn't begun.**
+  Printing that list, and the rows of the others, is only tested.
 - **The scheduled restarts go round A, B, C, D with none skipped or early,** whatever extra ones come
   between them.
 - **If only one computer is hit in the whole flight, no wrong result is ever accepted,** however many
@@ -162,8 +167,8 @@ are checked at run time, and the program isn't proved never to panic.
   two or more computers are marked as damaged, but the marking and the printing are only tested.
 - That a computer asks the ground on time, that lost requests and uploads are tried again until a
   page is rescued, and that no command or vote waits for an upload.
-- That extra restarts do happen, in the order of their ticks, and that their rows have the plus. One
-  that's still waiting when the flight ends is left out of the report.
+- That extra restarts do happen, in the order of their ticks, and that each has either a row with a
+  plus or a place in the line of those that never began.
 - That the options are read correctly, and handed to the flight that the proofs are about.
 - That each line of `--runs` agrees with its seed's report.
 - The rest of the report, that it's the same for the same options, and that restarts are on time.

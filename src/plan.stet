@@ -188,3 +188,13 @@ pub proof fn Plan.never_repeats(self, earlier: Int, later: Int) {
 
   prove every place in earlier + 1..=later { @extras_before(place) > @extras_before(earlier) }
 }
+
+// The extra restarts at the first `count` places are just the first of the list.
+pub proof fn Plan.places_extras(self, count: Int, extra: Extra) {
+  require count >= 0
+  claim @extras_before(count) <= @extras.size
+  claim @extras[..@extras_before(count)].has(extra)
+    == any place in 0..count { @extra_at(place) == extra }
+
+  if count > 0 { @places_extras(count - 1, extra) }
+}

@@ -40,6 +40,11 @@ fn restarts(flight: Simulation) -> Text {
     section.add("  {crew.name(last.computer)} is still {work}, and later restarts wait for it.\n")
   }
 
+  waiting = flight.craft.extras_not_begun().map(extra => "{extra}")
+  if not waiting.is_empty() {
+    section.add("  Extra restarts that never began: {waiting.join(", ")}\n")
+  }
+
   section
 }
 

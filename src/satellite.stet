@@ -7,7 +7,7 @@ import ./ideal
 import ./messages { Letter }
 import ./network { Chance, Link }
 import ./pages { Bit, Command }
-import ./plan { Plan, Restart }
+import ./plan { Extra, Plan, Progress, Restart }
 import ./rescue { Upload }
 import ./rotation
 
@@ -122,6 +122,31 @@ pub fn Satellite.messages_dropped(self) -> Int {
 }
 
 pub fn Satellite.pages_uploaded(self) -> Int { @uploads.sent }
+
+// In the order in which they would begin.
+pub fn Satellite.extras_not_begun(self) -> [Extra] {
+  claim result == @plan.extras[@plan.extras_before(@starts.size)..]
+
+  // Each of the plan's has begun or is listed, and never both.
+  claim every extra: Extra {
+    result.has(extra)
+      == (@plan.extras.has(extra) and every start in @starts { start.restart != :extra(extra) })
+  } by {
+    @plan.places_extras(@starts.size, extra)
+  }
+
+  plan = @computers[0].rotation.plan
+  var begun = [0; crew.size], progress = Progress {}
+  for id in 0..crew.size { begun[id] = @computers[id].restarts() }
+  progress.catch_up(plan, begun)
+  proof if progress.place() < @starts.size {
+    plan.counts_grow(progress.place(), @starts.size, plan.computer_at(progress.place()))
+  } else if progress.place() > @starts.size {
+    plan.counts_grow(@starts.size, progress.place(), plan.computer_at(@starts.size))
+  }
+
+  plan.extras[progress.extras..]
+}
 
 pub fn Satellite.flip(edit self, id: Id, page_number: Size, bit: Bit) {
   claim every commands: List<Command> {
