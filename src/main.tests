@@ -334,7 +334,8 @@ fn line_from(seed: Int, shown: Str) -> Text {
 
   if shown.contains("pages rescued") { expect total(shown, "pages rescued") == shown.count("*") }
   since = rows.filter(words => words[2] == "-").map(words => "{words[1]}").join("")
-  "{counts.map(count => "{count}").join(",")},{since}"
+  "{counts.map(count => "{count}").join(",")},{since},{total(shown, "results accepted")},"
+    + "{total(shown, "longest wait for a result")},{never_begun(shown).size}"
 }
 
 test "each line of --runs agrees with that seed's own report" with scenarios {
@@ -540,6 +541,17 @@ test "every extra restart has a row or is named as never begun, and never both" 
     begun = rows_of(shown).filter(words => words[0].ends_with("+")).map(words => "{words[0]}")
     expect begun == asked.first_items(begun.size).map(extra => "{crew.name(extra.computer)}+")
     expect never_begun(shown).map(name => "{name}") == asked[begun.size..].map(extra => "{extra}")
+  })
+}
+
+test "whatever is lost or left waiting, the line of --runs tells what the report does" (
+  drawn: Drawn,
+  seed: u32,
+) with scenarios {
+  options = "{drawn.options()} --flip-chance 0.01 --seed {seed}"
+  with_tool(() => {
+    line = line_from(seed, run_command(options).stdout)
+    expect run_command("{options} --runs 1") == CommandResult { stdout: "{header}\n{line}\n" }
   })
 }
 
