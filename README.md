@@ -76,13 +76,14 @@ first, the last line under Restarts names them, in the order in which they would
 `--runs N` flies N seeds, counting up from `--seed`, and prints a line of CSV as each one ends:
 
     $ tmp/main --ticks 100000 --flip-chance 0.01 --rescue-after 100 --seed 5 --runs 3
-    seed,recoveries,pages repaired,pages rescued,excess ticks,wrong results,wrong checkpoints,recovering since
-    5,398,3373,1,99874,0,0,99750
-    6,399,3337,1,99870,1,0,
-    7,399,3359,1,99938,0,0,
+    seed,recoveries,pages repaired,pages rescued,excess ticks,wrong results,wrong checkpoints,recovering since,results accepted,longest wait,extras not begun
+    5,398,3373,1,99874,0,0,99750,24997,174,0
+    6,399,3337,1,99870,1,0,,24998,45,0
+    7,399,3359,1,99938,0,0,,24997,25,0
 
-`recoveries` counts those that finished, and `recovering since` is when an unfinished one began. The
-other counts are the report's totals.
+`recoveries` counts those that finished, `recovering since` is when an unfinished one began, and
+`extras not begun` counts the extra restarts that the report names as never begun. The other counts
+are the report's totals. A mission whose results have stopped has few accepted, and a long wait.
 
 ## Limits
 A recovery that can't finish holds up the rotation, and the report says what it's waiting for. That

@@ -11,7 +11,7 @@ pub fn text(flight: Simulation) -> Text {
 }
 
 pub const csv_header = "seed,recoveries,pages repaired,pages rescued,excess ticks,wrong results,"
-  + "wrong checkpoints,recovering since\n"
+  + "wrong checkpoints,recovering since,results accepted,longest wait,extras not begun\n"
 
 pub fn csv_line(flight: Simulation) -> Text {
   unfinished = flight.recoveries.first_where(recovery => recovery.rejoined is none)
@@ -24,6 +24,9 @@ pub fn csv_line(flight: Simulation) -> Text {
     "{flight.wrong_results()}",
     "{flight.wrong_checkpoints}",
     if unfinished is some(recovery) { "{recovery.began}" } else { "" },
+    "{flight.station.results.size}",
+    "{flight.longest_wait}",
+    "{flight.craft.extras_not_begun().size}",
   ]
 
   "{cells.join(",")}\n"
