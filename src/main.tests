@@ -131,6 +131,38 @@ test "a recovery that hasn't finished is explained" with scenarios {
   })
 }
 
+// Two peers have vouched since about tick 303, and A waits until tick 360 to hear from the third.
+test "a recovery that has a checkpoint to take isn't said to be waiting for one" with scenarios {
+  with_tool(() => {
+    expect run_command("--ticks 350 --flip-chance 0 --drop-chance 0.9 --command-every 100")
+      == CommandResult { stdout: still_choosing }
+  })
+}
+
+const still_choosing = """
+  Restarts
+    computer  began  rejoined  checkpoint  replayed  repaired pages
+    A           250         -           -         -  -
+    A is still choosing a checkpoint, and later restarts wait for it.
+
+  Excess faults
+    none
+
+  Totals
+    ticks                        350
+    ticks with excess faults       0
+    bits flipped                   0
+    pages repaired                 0
+    messages sent               1434
+    messages dropped            1295
+    commands issued                4
+    results accepted               2
+    longest wait for a result    241
+    wrong results accepted         0
+    wrong checkpoints restored     0
+
+  """
+
 test "a run of no ticks has nothing to list" with scenarios {
   with_tool(() => {
     expect run_command("--ticks 0").stdout
