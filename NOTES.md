@@ -42,6 +42,8 @@ None.
 - A recovery takes the newest trusted checkpoint. It waits up to 100 ticks to hear from all three
   peers, and for the newest that any has agreed on to be trusted, before it makes do with another.
   That may be any that it hasn't dropped, even one from before its own last agreed checkpoint.
+- The report says that a recovery is "choosing a checkpoint" while it has such a one and hasn't yet
+  taken it. With none, it's "waiting for two peers to vouch for a checkpoint".
 - A working computer drops only the checkpoints from before everyone's last agreed one, and drops
   none from when a restart is due until it hears that the recovery has finished.
 - A computer counts as damaged from a flip until its pages next match a right checkpoint, even if a

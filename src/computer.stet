@@ -261,14 +261,18 @@ fn Computer.restart(edit self, now: Int) {
 fn Computer.choose_checkpoint(edit self, is_patient: Bool) {
   proved require @phase is :choosing(_)
 
-  // Even one from before its own last agreed checkpoint will do in the end, since the peers that
-  // vouched for that one may have gone back themselves, and then been damaged.
-  checkpoint =
-    @vouchers.newest_trusted(each => each.sequence >= @memory.oldest_sequence()) else return
+  checkpoint = @checkpoint_to_take() else return
   is_newest = @vouchers.has_heard_every_peer() and @agreed.all(each => each <= checkpoint.sequence)
   if is_patient and not is_newest { return }
   @agreed[@id] = checkpoint.sequence
   @phase = :reaching(checkpoint)
+}
+
+// The newest trusted checkpoint that it hasn't dropped. Even one from before its own last agreed
+// checkpoint will do in the end, since the peers that vouched for that one may have gone back
+// themselves, and then been damaged.
+pub fn Computer.checkpoint_to_take(self) -> Checkpoint? {
+  @vouchers.newest_trusted(each => each.sequence >= @memory.oldest_sequence())
 }
 
 fn Computer.reach(edit self, checkpoint: Checkpoint) {

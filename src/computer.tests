@@ -331,7 +331,7 @@ test "a recovery never takes a checkpoint that the computer has dropped" {
   alone.reboot()
   for peer in 1..4 { alone.send_status(peer, [4]) }
   _ = alone.step(300)
-  expect alone.phase is :choosing(_)
+  expect alone.phase is :choosing(_) and alone.checkpoint_to_take() is none
 }
 
 // Computer 0's restart is due at tick 100, though computer 1 hears nothing of it.

@@ -66,6 +66,7 @@ fn unfinished_work(machine: Computer) -> Text? {
   match machine.phase {
     :working => none
     :booting(_) => "booting"
+    :choosing(_) if machine.checkpoint_to_take() is not none => "choosing a checkpoint"
     :choosing(_) => "waiting for two peers to vouch for a checkpoint"
     :reaching(checkpoint) => "catching up to checkpoint {checkpoint.sequence}"
     :checking(job) => {
