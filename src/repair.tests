@@ -1,3 +1,4 @@
+import random
 import ./helpers { from_peers }
 
 fn repair_of(page_count: Int) -> Repair {
@@ -109,4 +110,26 @@ test "a page that's damaged after the walk has passed it is still repaired" {
 test "a question about no node gets no answer" {
   expect answer(Memory.new(4), Question { sequence: 0, node: each(-1, 0, 8, Int.max_value()) })
     is none
+}
+
+// The commands all go to page 0, and the other pages are overwritten at the very end, or never. A
+// peer that looked through its checkpoints for each answer would take minutes.
+test "a peer answers promptly about any page or branch at any checkpoint, however many it holds" {
+  var peer = Memory.new(4), rng = random.new(1)
+  count = 100_000
+  for _ in 0..count {
+    _ = peer.execute(pages.Command { page: 0, slot: 0, amount: 1 })
+    peer.take_snapshot()
+  }
+
+  for page in [1, 2] { _ = peer.execute(pages.Command { page, slot: 0, amount: 1 }) }
+  launch = Memory.new(4)
+  for _ in 0..500_000 {
+    question = Question { sequence: rng.below(count), node: rng.between(3, 7) }
+    if question.node == 4 {
+      expect answer(peer, question) is some(:page(4, page)) and page[0] == question.sequence
+    } else {
+      expect answer(peer, question) == answer(launch, Question { ..question, sequence: 0 })
+    }
+  }
 }
