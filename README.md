@@ -176,6 +176,6 @@ are checked at run time, and the program isn't proved never to panic.
 
 ## Where things are
 Each computer's rules are in src/computer.stet, which builds on plan, rotation, trust, repair,
-memory and tree. The ground's are in ground, rescue and archive. None of those knows about the
+memory, past and tree. The ground's are in ground, rescue and archive. None of those knows about the
 simulator, which is network, satellite, faults, simulation and report. NOTES.md has the model's
 assumptions.

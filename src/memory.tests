@@ -38,6 +38,72 @@ test "snapshots match whole copies" (steps: List<Step>, choice: u8) {
   expect memory.tree == Tree.of(copies[chosen])
 }
 
+type Change = add(Number) | snapshot | flip(Number) | forget(u8) | roll_back(u8)
+
+// The model's copy of a checkpoint, with the pages that no command has changed since.
+data WholeCopy { sequence: Int, contents: List<Page>, tree: Tree, shared: Set<Int> }
+
+fn whole_copy(memory: Memory) -> WholeCopy {
+  shared = Set.of([0, 1, 2, 3, 4])
+  WholeCopy { sequence: memory.executed, contents: memory.pages, tree: memory.tree, shared }
+}
+
+test "snapshots match whole copies while bits flip, and some are dropped or gone back to" (
+  changes: List<Change>,
+) {
+  var memory = Memory.new(5)
+  var copies: List<WholeCopy> = [whole_copy(memory)]
+  for change in changes {
+    match change {
+      :add(number) => {
+        _ = memory.execute(Command { page: number, slot: 3, amount: 1 })
+        for edit each in copies { _ = each.shared.swap_remove(number) }
+      }
+      :snapshot => if copies.last()?.sequence != memory.executed {
+        memory.take_snapshot()
+        copies.push(whole_copy(memory))
+      }
+      :flip(number) => {
+        memory.flip(number, 9)
+        for edit each in copies {
+          if each.shared.has(number) { pages.flip(edit each.contents[number], 9) }
+        }
+      }
+      :forget(choice) => {
+        copies.remove_range(0, Int(choice) % copies.size)
+        memory.forget_before(copies[0].sequence)
+      }
+      :roll_back(choice) => {
+        chosen = copies[Int(choice) % copies.size]
+        memory.roll_back(chosen.sequence)
+        expect memory.pages == chosen.contents
+        copies = [whole_copy(memory)]
+      }
+    }
+
+    for whole in copies {
+      for number, page in whole.contents { expect memory.page_at(whole.sequence, number) == page }
+      for node in 1..10 {
+        expect memory.checksum_at(whole.sequence, node) == whole.tree.at(node)
+      }
+    }
+  }
+}
+
+test "what was saved for dropped checkpoints doesn't pile up" {
+  var memory = Memory.new(100)
+  for page in 0..100 {
+    _ = memory.execute(Command { page, slot: 0, amount: 1 })
+    memory.take_snapshot()
+    memory.forget_before(memory.executed - 10)
+  }
+
+  for page in 0..80 {
+    expect memory.old_pages.at(page, 0) is none
+    expect memory.old_checksums.at(memory.tree.leaf_of(page), 0) is none
+  }
+}
+
 test "a flip is silent until the pages are hashed again" {
   var memory = Memory.new(4)
   clean = memory.tree.root()
