@@ -41,14 +41,14 @@ pub fn checksum(page: Page) -> Checksum {
   claim terminates
   claim result[..] == sha256.sha256_of(bytes_of(page))
 
-  var hash = sha256.Sha256.new()
+  var bytes = [u8(0); 4 * counters_per_page]
   for slot, counter in page {
-    invariant hash.has_input(bytes_of(page[..slot]))
+    invariant bytes[..4 * slot] == bytes_of(page[..slot])
 
-    hash.add(counter.be_bytes())
+    bytes.store_be32(4 * slot, counter)
   }
 
-  hash.digest()
+  sha256.sha256(bytes)
 }
 
 test "a command adds to one counter, which wraps" {

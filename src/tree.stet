@@ -40,10 +40,10 @@ pub fn join(left: Checksum, right: Checksum) -> Checksum {
   claim terminates
   claim result[..] == sha256.sha256_of(left[..] + right[..])
 
-  var hash = sha256.Sha256.new()
-  hash.add(left)
-  hash.add(right)
-  hash.digest()
+  var both = [u8(0); 64]
+  both[..32].copy_from(left)
+  both[32..].copy_from(right)
+  sha256.sha256(both)
 }
 
 pub fn Tree.of(contents: [Page]) -> Tree {
