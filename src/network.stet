@@ -3,6 +3,7 @@
 import random
 
 const max_delay = 5  // in ticks
+const slot_count = max_delay + 1
 
 pub type Chance = F64 where 0.0 <= it <= 1.0, "has to be from 0 to 1"
 
@@ -11,19 +12,28 @@ pub data Packet<T> { due: Int, message: T }
 pub type Link<T> {
   drop_chance: Chance,
   rng: random.Rng,
-  pub readonly in_flight: List<Packet<T>> = [],
+  // The ticks go round these slots, and a packet waits in that of the tick at which it's due.
+  slots: [List<Packet<T>>; slot_count] = [[], [], [], [], [], []],
+  pub readonly in_flight: ProofOnly<List<Packet<T>>> = proof_only([]),  // those of all the slots
   pub readonly sent: Int = 0,
   pub readonly dropped: Int = 0,
 }
+  claim every slot, packets in @slots {
+    every packet in packets {
+      packet.due % slot_count == slot and is_among(packet, @in_flight)
+    }
+  }
 
 pub fn link<T>(drop_chance: Chance, rng: random.Rng) -> Link<T> { Link { drop_chance, rng } }
 
-pub fn Link.send(edit self, now: Int, take message: T) {
+pub fn Link.send(edit self, now: Size, take message: T) {
   @sent += 1
   if @rng.chance(@drop_chance) {
     @dropped += 1
   } else {
-    @in_flight.push(Packet { due: now + @rng.between(1, max_delay), message })
+    packet = Packet { due: now + @rng.between(1, max_delay), message }
+    @in_flight = proof_only(@in_flight + [packet])
+    @slots[packet.due % slot_count].push(packet)
   }
 }
 
@@ -31,18 +41,15 @@ spec fn is_among<T>(packet: Packet<T>, packets: [Packet<T>]) -> Bool {
   any other in packets { identical(other, packet) }
 }
 
-// Takes all that has arrived, in the order that it was sent.
-pub fn Link.arrivals(edit self, now: Int) -> List<Packet<T>> {
+// Takes all that has arrived, in the order that it was sent. Call this at every tick.
+pub fn Link.arrivals(edit self, now: Size) -> List<Packet<T>> {
   // It makes nothing up.
   claim every packet in result { is_among(packet, old @in_flight) }
   claim every packet in @in_flight { is_among(packet, old @in_flight) }
 
-  var arrived = List<Packet<T>>()
-  for packet in take replace(edit @in_flight, []) {
-    if packet.due <= now { arrived.push(packet) } else { @in_flight.push(packet) }
-  }
-
-  arrived
+  slot = now % slot_count
+  @in_flight = proof_only(@in_flight.filter(packet => packet.due % slot_count != slot))
+  replace(edit @slots[slot], [])
 }
 
 test "a message that isn't dropped arrives once, from 1 to 5 ticks later" {
