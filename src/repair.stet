@@ -1,5 +1,6 @@
 // Checks a memory against a trusted checkpoint, by walking down the tree wherever it differs.
 // Each answer has to match a checksum that leads back to the trusted root, so anyone may give it.
+import ./crew
 import ./memory { Memory }
 import ./pages { Checksum, Page }
 import ./tree { Tree, checksum_of, root_node, root_of }
@@ -29,9 +30,24 @@ pub fn answer(held: Memory, question: Question) -> Answer? {
 }
 
 // A node that differs from the checkpoint's.
-data Want {
+type Want {
   checksum: Checksum,     // the right one
   asked_at: Int? = none,  // the tick of the first question about it
+  // The latest bad copies of a page, with room for each peer's and the ground's. They come again
+  // and again, and to recognize one is much quicker than to hash it.
+  refused: List<Page> = [],
+}
+  claim @refused.size <= crew.size and every page in @refused { pages.checksum(page) != @checksum }
+
+fn Want.is_met_by(edit self, page: Page) -> Bool {
+  claim @checksum == old @checksum and @asked_at == old @asked_at
+  claim result == (pages.checksum(page) == @checksum)
+
+  if @refused.has(page) { return false }
+  if pages.checksum(page) == @checksum { return true }
+  if @refused.size == crew.size { _ = @refused.remove(0) }
+  @refused.push(page)
+  false
 }
 
 pub type Repair {
@@ -157,7 +173,8 @@ pub fn Repair.accept(edit self, edit own: Memory, given: Answer, source: Source)
       if own.tree.at(2 * node + 1) != right { @wanted[2 * node + 1] = Want { checksum: right } }
     }
     :page(node, page) => {
-      if @wanted.get(node)?.checksum != pages.checksum(page) { return }
+      edit want = @wanted.get(node) else return
+      if not want.is_met_by(page) { return }
       number = own.tree.page_under(node) else return
       @taken = proof_only(@taken + [given])
       _ = @wanted.swap_remove(node)

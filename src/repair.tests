@@ -61,6 +61,30 @@ test "a peer's damaged page or tree is refused" {
   expect repair.repaired == from_peers([3])
 }
 
+// A bad copy of one page may be the good copy of another.
+test "a good copy is taken after any bad ones, and no bad one however often it comes" (
+  sent: List<(Bool, u8)>,
+) {
+  right = pages.at_launch(2)
+  var own = Memory.new(2), repair = repair_of(2)
+  for number in 0..2 { own.flip(number, 0) }
+  expect not repair.check(edit own)
+  _ = ask(edit repair, edit own, Memory.new(2))
+  for (is_second, choice) in sent {
+    number = Int(is_second)
+    var bad = right[1 - number]
+    if choice % 8 != 0 { pages.flip(edit bad, 32 + Int(choice % 8)) }
+    repair.accept(edit own, :page(own.tree.leaf_of(number), bad), :peer)
+  }
+
+  expect repair.repaired.is_empty()
+  for number, page in right {
+    repair.accept(edit own, :page(own.tree.leaf_of(number), page), :peer)
+  }
+
+  expect repair.repaired == from_peers([0, 1]) and own.pages == right
+}
+
 // A page and a pair of checksums are both 64 bytes, and are hashed alike. So a liar can pass either
 // off as the other, and it has the wanted checksum.
 test "a page isn't taken for a node's children, nor they for a page" {
