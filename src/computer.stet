@@ -272,7 +272,7 @@ fn Computer.choose_checkpoint(edit self, is_patient: Bool) {
 // checkpoint will do in the end, since the peers that vouched for that one may have gone back
 // themselves, and then been damaged.
 pub fn Computer.checkpoint_to_take(self) -> Checkpoint? {
-  @vouchers.newest_trusted(each => each.sequence >= @memory.oldest_sequence())
+  @vouchers.newest_trusted(@memory.oldest_sequence(), _ => true)
 }
 
 fn Computer.reach(edit self, checkpoint: Checkpoint) {
@@ -338,9 +338,7 @@ fn Computer.checkpoint_at(self, sequence: Int) -> Checkpoint? {
 }
 
 fn Computer.agree_on_checkpoint(edit self) {
-  newer = @vouchers.newest_trusted(each => {
-    each.sequence > @agreed[@id] and @checkpoint_at(each.sequence) == each
-  })
+  newer = @vouchers.newest_trusted(@agreed[@id] + 1, each => @checkpoint_at(each.sequence) == each)
 
   if newer is some(checkpoint) { @agreed[@id] = checkpoint.sequence }
 }

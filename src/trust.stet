@@ -76,13 +76,14 @@ pub fn Vouchers.trusts(self, checkpoint: Checkpoint) -> Bool {
   count > crew.max_faulty
 }
 
-// The newest of the trusted checkpoints that are `wanted`.
-pub fn Vouchers.newest_trusted(self, wanted: fn(Checkpoint) -> Bool) -> Checkpoint? {
+// The newest of the trusted checkpoints that are `wanted`, and no older than `oldest`.
+pub fn Vouchers.newest_trusted(self, oldest: Int, wanted: fn(Checkpoint) -> Bool) -> Checkpoint? {
   claim if result is some(checkpoint) { @trusts(checkpoint) }
 
   var newest: Checkpoint? = none
   for list in @by_peer {
     for candidate in list {
+      if candidate.sequence < oldest { continue }
       if newest is some(best) and best.sequence >= candidate.sequence { continue }
       if @trusts(candidate) and wanted(candidate) { newest = candidate }
     }
