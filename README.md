@@ -36,9 +36,10 @@ more than one computer is damaged, or still has a wrong vote standing from when 
 promises no right answers then, though it usually pulls through. The last two totals say whether it
 did, judged against a memory that's never damaged.
 
-A million ticks take about five seconds, and longer under heavy damage. Each of `--pages` takes about
-700 bytes, or 800 with rescue, and there's no limit on them. The exit code is 0 after any simulation,
-2 for a bad option, 3 if the output can't be written, and 102 if memory runs out.
+A million ticks take about four seconds, and longer with many pages or heavy damage (see Limits). Each
+of `--pages` takes about 700 bytes, or 800 with rescue, and there's no limit on them. The exit code is
+0 after any simulation, 2 for a bad option, 3 if the output can't be written, and 102 if memory runs
+out.
 
 ### Rescue
 With `--rescue-after N`, a recovering computer that has asked its peers for a page for N ticks asks
@@ -97,12 +98,22 @@ happens when:
 - bits flip faster than a computer can repair them, as with `--flip-chance 0.1`
 
 An extra restart doesn't jump the queue. If turns fall due faster than recoveries finish, it waits
-for all that are overdue, so with `--restart-every 10 --restart 300:D` it begins at tick 1129.
+for all that are overdue, so with `--restart-every 10 --restart 300:D` it begins at tick 1129. With
+`--restart-every 20 --restart 2000:D` the flight ends first, and the report says so.
 
 A replay fetches its commands from the ground again. So if long excess faults leave only an old
 checkpoint trusted, each recovery takes longer than the last, and results can stop though the
 rotation goes on. Rescue doesn't help there, as
 `--ticks 1000000 --flip-chance 0.01 --rescue-after 100 --seed 9` shows.
+
+A flight's time grows with its messages, and a recovery asks a peer for every page that it lacks, every
+4 ticks, until it gets a good copy. So a flight is slow when hundreds of pages are wanted at once for
+most of it. That happens with rescue under very heavy damage, where the peers have lost the pages too,
+and the ground sends only one for each `--upload-every`.
+`--ticks 1000000 --pages 4096 --flip-chance 0.3 --rescue-after 100` sends 165 million messages, against
+5 million in a default flight of that length, and takes about 25 seconds. With `--flip-chance 1` it
+sends 608 million, and takes about 75. Time also grows with `--pages`, since every recovery hashes
+them all.
 
 ## What's proved
 *Right* means what an undamaged computer would hold or answer, as src/ideal.stet defines it. A *vote*
@@ -172,6 +183,8 @@ are checked at run time, and the program isn't proved never to panic.
   plus or a place in the line of those that never began.
 - That the options are read correctly, and handed to the flight that the proofs are about.
 - That each line of `--runs` agrees with its seed's report.
+- That the report gives the true reason why a recovery hasn't yet taken a checkpoint.
+- That a peer's answer takes hardly longer for the checkpoints that it holds, however many they are.
 - The rest of the report, that it's the same for the same options, and that restarts are on time.
 
 ## Where things are
