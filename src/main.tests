@@ -15,6 +15,7 @@ test "a bad option is refused" with scenarios {
     ("--seed 2 --runs 18446744073709551615", "--runs would pass the largest seed"),
     ("--drop-chance 1.5", "--drop-chance: has to be from 0 to 1"),
     ("--flip 1:A:64:0", "a --flip names a page that isn't below --pages"),
+    ("--pages 8 --flip 100:A:8:0", "a --flip names a page that isn't below --pages"),
     ("--flip 3000:A:0:0", "a --flip names a tick that isn't below --ticks"),
     ("--ticks 500 --restart 500:A", "a --restart names a tick that isn't below --ticks"),
     ("--ticks 0 --restart 0:A --runs 2", "a --restart names a tick that isn't below --ticks"),

@@ -19,6 +19,40 @@ test "an extra restart may be at the first tick or the last" with scenarios {
   })
 }
 
+// C takes the wrong page from A and B. Its row reads as a repair, and only the totals tell.
+test "restarting a healthy computer can spread the damage that two peers share" with scenarios {
+  options = "--ticks 1000 --flip-chance 0 --pages 1 --restart 100:C --flip 0:A:0:0 --flip 0:B:0:0"
+  with_tool(() => {
+    expect run_command(options) == CommandResult { stdout: damage_spread }
+  })
+}
+
+const damage_spread = """
+  Restarts
+    computer  began  rejoined  checkpoint  replayed  repaired pages
+    C+          100       134          16        17  0
+    A           250       274          48        20  -
+    B           500       520         112        18  -
+    C           750       770         176        16  -
+
+  Excess faults
+    from tick 0 to the end: A, B, C damaged
+
+  Totals
+    ticks                       1000
+    ticks with excess faults    1000
+    bits flipped                   2
+    pages repaired                 1
+    messages sent               4840
+    messages dropped             511
+    commands issued              250
+    results accepted             248
+    longest wait for a result     17
+    wrong results accepted        13
+    wrong checkpoints restored     4
+
+  """
+
 test "an unfinished extra restart has a plus only in its row, and holds up the rest"
     with scenarios {
   with_tool(() => {

@@ -1,7 +1,50 @@
-// The report of a flight with no rescue and no extra restarts.
+// The parts of the report that every flight has.
 import server/scenarios { CommandResult, run_command }
 import ../main { with_tool }
-import ./flights { two_damaged, two_damaged_flight }
+import ./flights { ruining, two_damaged, two_damaged_flight }
+
+test "with no options, it flies 3,000 ticks with random flips" with scenarios {
+  with_tool(() => {
+    expect run_command("") == CommandResult { stdout: by_default }
+  })
+}
+
+const by_default = """
+  Restarts
+    computer  began  rejoined  checkpoint  replayed  repaired pages
+    A           250       275          48        20  -
+    B           500       522         112        19  -
+    C           750       834         176        32  13
+    D          1000      1022         240        15  -
+    A          1250      1343         304        31  29, 30
+    B          1500      1529         368        14  -
+    C          1750      1825         432        23  4
+    D          2000      2024         496        10  -
+    A          2250      2338         560        23  61
+    B          2500      2584         624        21  31, 61
+    C          2750      2777         672        22  -
+
+  Excess faults
+    from tick 549 to 833: A, C damaged
+    from tick 994 to 1342: A, C damaged
+    from tick 1643 to 1824: A, C damaged
+    from tick 2055 to 2337: A, B damaged
+    from tick 2841 to the end: A, D damaged
+
+  Totals
+    ticks                        3000
+    ticks with excess faults     1258
+    bits flipped                    9
+    pages repaired                  7
+    messages sent               14765
+    messages dropped             1505
+    commands issued               750
+    results accepted              748
+    longest wait for a result      20
+    wrong results accepted          0
+    wrong checkpoints restored      0
+
+  """
 
 test "the report lists restarts, repaired pages and excess faults" with scenarios {
   with_tool(() => {
@@ -53,6 +96,41 @@ const three_periods = """
 
   """
 
+// No two computers agree on pages 0 and 1, so A and B go back to the same old checkpoint.
+test "a rollback can undo damage, which then isn't listed as repaired" with scenarios {
+  options = "--ticks 900 --pages 4 --flip-chance 0 --restart 600:D"
+    + " {ruining(0)} {ruining(1)} --flip 100:A:3:0"
+  with_tool(() => {
+    expect run_command(options) == CommandResult { stdout: rolled_back }
+  })
+}
+
+const rolled_back = """
+  Restarts
+    computer  began  rejoined  checkpoint  replayed  repaired pages
+    A           250       275          16        52  -
+    B           500       531          16       116  -
+    D+          600       656         144        18  0, 1
+    C           750       807         176        25  0, 1
+
+  Excess faults
+    from tick 100 to 655: A, B, C, D damaged
+
+  Totals
+    ticks                        900
+    ticks with excess faults     556
+    bits flipped                   9
+    pages repaired                 4
+    messages sent               4402
+    messages dropped             460
+    commands issued              225
+    results accepted             223
+    longest wait for a result    390
+    wrong results accepted         0
+    wrong checkpoints restored     0
+
+  """
+
 test "the report admits to wrong results and wrong checkpoints" with scenarios {
   with_tool(() => {
     flips = "--flip 0:B:0:0 --flip 0:C:0:0 --flip 0:D:0:0"
@@ -96,6 +174,36 @@ test "a recovery that hasn't finished is explained" with scenarios {
     expect run_command(arguments).stdout.contains("  {line}, and later restarts wait for it.\n")
   })
 }
+
+test "a recovery that's catching up has no checkpoint in its row yet" with scenarios {
+  with_tool(() => {
+    expect run_command("--ticks 265 --flip-chance 0") == CommandResult { stdout: catching_up }
+  })
+}
+
+const catching_up = """
+  Restarts
+    computer  began  rejoined  checkpoint  replayed  repaired pages
+    A           250         -           -         -  -
+    A is still catching up to checkpoint 48, and later restarts wait for it.
+
+  Excess faults
+    none
+
+  Totals
+    ticks                        265
+    ticks with excess faults       0
+    bits flipped                   0
+    pages repaired                 0
+    messages sent               1293
+    messages dropped             133
+    commands issued               67
+    results accepted              64
+    longest wait for a result     13
+    wrong results accepted         0
+    wrong checkpoints restored     0
+
+  """
 
 test "a recovery that's stuck still lists the pages that it has repaired" with scenarios {
   var flips = "--flip 0:A:3:0"

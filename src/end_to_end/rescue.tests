@@ -14,6 +14,36 @@ test "rescue adds only its two totals to a flight in which nobody asks the groun
   })
 }
 
+test "a flight of no ticks has the two totals too" with scenarios {
+  with_tool(() => {
+    expect run_command("--ticks 0 --rescue-after 1") == CommandResult { stdout: no_ticks }
+  })
+}
+
+const no_ticks = """
+  Restarts
+    none
+
+  Excess faults
+    none
+
+  Totals
+    ticks                       0
+    ticks with excess faults    0
+    bits flipped                0
+    pages repaired              0
+    pages rescued               0
+    pages uploaded              0
+    messages sent               0
+    messages dropped            0
+    commands issued             0
+    results accepted            0
+    longest wait for a result   0
+    wrong results accepted      0
+    wrong checkpoints restored  0
+
+  """
+
 test "the ground isn't asked before --rescue-after has passed" with scenarios {
   with_tool(() => {
     expect run_command("{quiet_flight} {ruining(7)} --rescue-after 2000")
@@ -56,6 +86,42 @@ test "a rescued page is starred and counted" with scenarios {
     expect total(shown, "pages uploaded") == 1
   })
 }
+
+test "under heavy loss, rescued pages go on from peer to peer" with scenarios {
+  options = "--ticks 1400 --seed 3 --flip-chance 0 --drop-chance 0.4 --restart-every 400"
+    + " --rescue-after 30 --upload-every 7 {ruining(7)} {ruining(9)} --flip 100:A:30:0"
+  with_tool(() => {
+    expect run_command(options) == CommandResult { stdout: rescued_under_loss }
+  })
+}
+
+const rescued_under_loss = """
+  Restarts
+    computer  began  rejoined  checkpoint  replayed  repaired pages
+    A           400       588          32       112  7*, 9*, 30
+    B           800       951          32       205  7, 9
+    C          1200         -           -         -  -
+    C is still looking for a good copy of page 9, and later restarts wait for it.
+
+  Excess faults
+    from tick 100 to the end: A, B, C, D damaged
+
+  Totals
+    ticks                       1400
+    ticks with excess faults    1300
+    bits flipped                   9
+    pages repaired                 5
+    pages rescued                  2
+    pages uploaded                 3
+    messages sent               6703
+    messages dropped            2623
+    commands issued              350
+    results accepted             345
+    longest wait for a result     36
+    wrong results accepted         0
+    wrong checkpoints restored     0
+
+  """
 
 test "a recovery that waits for its next upload lists the lowest page as rescued" with scenarios {
   with_tool(() => {

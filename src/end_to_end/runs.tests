@@ -74,6 +74,9 @@ test "--runs prints a line for each seed" with scenarios {
     // Three extra restarts never begin.
     (silent_flight, ["1,0,0,0,0,0,0,100,0,299,3", "2,0,0,0,0,0,0,100,0,299,3"]),
 
+    // The numbers of a --flip may have a plus sign.
+    ("--ticks 600 --flip-chance 0 --flip +100:B:+63:+511", ["1,2,1,0,0,0,0,,148,20,0"]),
+
     // The last flight has the largest seed.
     (
       "--ticks 0 --seed 18446744073709551614",
