@@ -1,21 +1,20 @@
 import ./computer { Config }
+import ./helpers { Loss, Radiation, drop_chance_of, flip_chance_of }
 import ./simulation { Scenario }
-
-type Tenths = Int where 0 <= it <= 9
 
 // Time alone ends a choice, but no wait for the peers. So a copy of the computer is left for a long
 // time with no more messages, to see which it was.
 test "a recovery is said to wait for its peers' word exactly when it can't go on without it" (
   seed: u64,
-  loss: Tenths,
-  radiation: Tenths,
+  loss: Loss<9>,
+  radiation: Radiation<9>,
 ) {
   var flight = Simulation.new(Scenario {
     seed,
     config: Config { page_count: 2, checkpoint_every: 2, restart_every: 50 },
     command_every: 5,
-    drop_chance: F64(loss) / 10.0,
-    flip_chance: F64(radiation) / 1000.0,
+    drop_chance: drop_chance_of(loss),
+    flip_chance: flip_chance_of(radiation),
     flips: [],
   })
 

@@ -1,16 +1,15 @@
+import ./helpers { Loss, drop_chance_of }
 import ./pages { Command }
-
-type Loss = Int where 0 <= it <= 6  // in tenths
 
 // Restarts are always overdue here, so only the rotation keeps them apart. One computer is hit
 // again and again, and the model is a plain array of counters.
 test "with one faulty computer and lost messages, every rule holds at every tick" (
   seed: u64,
-  loss: Loss,
+  loss: Loss<6>,
   victim: Id,
 ) {
   config = Config { page_count: 5, checkpoint_every: 3, restart_every: 1 }
-  var craft = Satellite.new(config, F64(loss) / 10.0, seed), station = Ground.new()
+  var craft = Satellite.new(config, drop_chance_of(loss), seed), station = Ground.new()
   var rng = random.new(seed), counters = [u32(0), 1, 2, 3, 4], expected = List<u32>()
   var restarts = 0, checked_since_last_flip = Set<Id>(), now = 0
   while checked_since_last_flip.size < 4 or station.results.size < expected.size {

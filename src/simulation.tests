@@ -1,5 +1,5 @@
 import ./faults { Period }
-import ./helpers { from_peers }
+import ./helpers { Loss, Radiation, drop_chance_of, flip_chance_of, from_peers }
 import ./plan { Extra }
 
 fn quiet_but_for(take flips: List<Flip>) -> Scenario {
@@ -147,19 +147,17 @@ test "random flips reach every counter of every computer, as often as they shoul
   }
 }
 
-type Level = Int where 0 <= it <= 5
-
 // The model is a whole copy of the right pages after each command.
 test "whatever the damage, no tick of excess faults is left out" (
   seed: u64,
-  loss: Level,
-  radiation: Level,
+  loss: Loss<5>,
+  radiation: Radiation<5>,
 ) {
   var flight = Simulation.new(Scenario {
     ..quiet_but_for([]),
     seed,
-    drop_chance: F64(loss) / 10.0,
-    flip_chance: F64(radiation) / 1000.0,
+    drop_chance: drop_chance_of(loss),
+    flip_chance: flip_chance_of(radiation),
   })
 
   var history: List<List<pages.Page>> = [pages.at_launch(4)], excess_ticks = List<Int>()
@@ -197,12 +195,12 @@ fn battering(seed: u64, victims: [Int]) -> List<Flip> {
 // Damage in three computers holds results up, so that wrong votes stay open for a long time.
 test "a computer that has been repaired and has rejoined has no wrong vote standing" (
   seed: u64,
-  loss: Level,
+  loss: Loss<5>,
   spared: Id,
 ) {
   flips = battering(seed, [0, 1, 2, 3].filter(id => id != spared))
   var flight =
-    Simulation.new(Scenario { ..quiet_but_for(flips), seed, drop_chance: F64(loss) / 10.0 })
+    Simulation.new(Scenario { ..quiet_but_for(flips), seed, drop_chance: drop_chance_of(loss) })
   for _ in 0..1200 {
     flight.run(1)
     for each in flight.craft.computers {
@@ -251,11 +249,11 @@ type Gap = Int where 1 <= it <= 40
 // The model is a whole copy of the right pages after each command.
 test "lost requests and uploads are tried again, and every rule of rescue holds at every tick" (
   seed: u64,
-  loss: Level,
+  loss: Loss<5>,
   rescue_after: Gap,
   upload_every: Gap,
 ) {
-  scenario = Scenario { ..no_good_copy_of([0, 1, 3]), seed, drop_chance: F64(loss) / 10.0 }
+  scenario = Scenario { ..no_good_copy_of([0, 1, 3]), seed, drop_chance: drop_chance_of(loss) }
   var flight = Simulation.new(with_rescue(scenario, rescue_after, upload_every))
   var history: List<List<pages.Page>> = [pages.at_launch(4)], last_upload: Int? = none
   while flight.recoveries.size < 5 {
@@ -370,7 +368,7 @@ type Few = List<(Early, Id)> where it.size <= 12
 
 test "with one faulty computer and lost messages, every restart happens once, alone and not early" (
   seed: u64,
-  loss: Level,
+  loss: Loss<5>,
   victim: Id,
   drawn: Few,
 ) {
@@ -378,7 +376,7 @@ test "with one faulty computer and lost messages, every restart happens once, al
   scenario = Scenario {
     ..quiet_but_for(battering(seed, [victim])),
     seed,
-    drop_chance: F64(loss) / 10.0,
+    drop_chance: drop_chance_of(loss),
   }
 
   var flight = Simulation.new(with_extras(scenario, given))

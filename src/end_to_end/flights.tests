@@ -1,5 +1,6 @@
 // The flights that several files of tests share.
 import ../crew
+import ../helpers { Loss, drop_chance_of }
 import ../plan { Extra }
 
 pub const two_damaged_flight =
@@ -44,18 +45,17 @@ pub const silent_flight = "--ticks 300 --drop-chance 1 --flip-chance 0"
   + " --restart 250:A --restart 250:B --restart 100:C --restart 250:B --restart 120:D"
 
 type Tens = Int where 0 <= it <= 20  // of ticks, so that many restarts fall on one tick
-type Tenths = Int where 0 <= it <= 10
 type Few = List<(Tens, crew.Id)> where it.size <= 10
 
 // A short flight, which may end at any stage of a recovery, or in a backlog of them.
-pub data Drawn { extras: Few, turn_gap: Tens, last_ticks: u8, loss: Tenths }
+pub data Drawn { extras: Few, turn_gap: Tens, last_ticks: u8, loss: Loss<10> }
 
 fn Drawn.restart_every(self) -> Int { 10 * (1 + @turn_gap) }
 
 pub fn Drawn.options(self) -> Text {
   ticks = 10 * (@extras.map(extra => extra.0).max() else 0) + 1 + Int(@last_ticks)
   extras = @extras.map(((tens, id)) => " --restart {10 * tens}:{crew.name(id)}").join("")
-  "--ticks {ticks} --pages 2 --restart-every {@restart_every()} --drop-chance {F64(@loss) / 10.0}"
+  "--ticks {ticks} --pages 2 --restart-every {@restart_every()} --drop-chance {drop_chance_of(@loss)}"
     + extras
 }
 
