@@ -147,7 +147,21 @@ test "random flips reach every counter of every computer, as often as they shoul
   }
 }
 
-// The model is a whole copy of the right pages after each command.
+// A slow model, which keeps a whole copy of the right pages after each command.
+type Model { copies: List<List<pages.Page>> }
+
+fn Model.new() -> Model { Model { copies: [pages.at_launch(4)] } }
+
+fn Model.catch_up(edit self, commands: [Command]) {
+  for command in commands[@copies.size - 1..] {
+    var next = @copies[@copies.size - 1]
+    next[command.page][command.slot] = next[command.page][command.slot] +% command.amount
+    @copies.push(next)
+  }
+}
+
+fn Model.matches(self, held: Memory) -> Bool { held.pages == @copies[held.executed] }
+
 test "whatever the damage, no tick of excess faults is left out" (
   seed: u64,
   loss: Loss<5>,
@@ -160,19 +174,14 @@ test "whatever the damage, no tick of excess faults is left out" (
     flip_chance: flip_chance_of(radiation),
   })
 
-  var history: List<List<pages.Page>> = [pages.at_launch(4)], excess_ticks = List<Int>()
+  var model = Model.new(), excess_ticks = List<Int>()
   for now in 0..1000 {
-    damaged =
-      flight.craft.computers.count(each => each.memory.pages != history[each.memory.executed])
+    damaged = flight.craft.computers.count(each => not model.matches(each.memory))
     if damaged > 1 { excess_ticks.push(now) }
 
     flight.run(1)
     expect flight.craft.computers.count(each => each.is_recovering()) <= 1
-    for command in flight.station.commands[history.size - 1..] {
-      var next = history[history.size - 1]
-      next[command.page][command.slot] = next[command.page][command.slot] +% command.amount
-      history.push(next)
-    }
+    model.catch_up(flight.station.commands)
   }
 
   periods = flight.faults.excess
@@ -246,7 +255,6 @@ test "an upload isn't sent once a peer has supplied its page" {
 
 type Gap = Int where 1 <= it <= 40
 
-// The model is a whole copy of the right pages after each command.
 test "lost requests and uploads are tried again, and every rule of rescue holds at every tick" (
   seed: u64,
   loss: Loss<5>,
@@ -255,7 +263,7 @@ test "lost requests and uploads are tried again, and every rule of rescue holds 
 ) {
   scenario = Scenario { ..no_good_copy_of([0, 1, 3]), seed, drop_chance: drop_chance_of(loss) }
   var flight = Simulation.new(with_rescue(scenario, rescue_after, upload_every))
-  var history: List<List<pages.Page>> = [pages.at_launch(4)], last_upload: Int? = none
+  var model = Model.new(), last_upload: Int? = none
   while flight.recoveries.size < 5 {
     now = flight.now
     expect now < 20_000
@@ -268,15 +276,10 @@ test "lost requests and uploads are tried again, and every rule of rescue holds 
       last_upload = now
     }
 
-    for command in flight.station.commands[history.size - 1..] {
-      var next = history[history.size - 1]
-      next[command.page][command.slot] = next[command.page][command.slot] +% command.amount
-      history.push(next)
-    }
-
+    model.catch_up(flight.station.commands)
     expect flight.craft.computers.count(each => each.is_recovering()) <= 1
     for each in flight.craft.computers {
-      if each.recoveries() > 0 { expect each.memory.pages == history[each.memory.executed] }
+      if each.recoveries() > 0 { expect model.matches(each.memory) }
     }
   }
 
