@@ -2,10 +2,7 @@
 # Runs the built program on a long flight with rescue and very heavy damage. This takes about half a
 # minute, which goes on its messages.
 set -eu
-
-expect_line() {
-  grep -qE -- "$1" out || { echo "expected a line like '$1', but got:"; tail -n 20 out; exit 1; }
-}
+. "$(dirname "$0")/helpers.sh"
 
 timeout 150 "$PROGRAM" --ticks 1000000 --pages 4096 --flip-chance 0.3 --rescue-after 100 > out
 expect_line '^  pages repaired +169726$'

@@ -1,10 +1,7 @@
 #!/bin/sh
 # Runs the built program on long flights with rescue.
 set -eu
-
-expect_line() {
-  grep -qE -- "$1" out || { echo "expected a line like '$1', but got:"; tail -n 20 out; exit 1; }
-}
+. "$(dirname "$0")/helpers.sh"
 
 # Without rescue, each of these missions waits for good for a page. slow/missions.sh flies all 40.
 "$PROGRAM" --ticks 100000 --flip-chance 0.01 --rescue-after 100 --seed 5 --runs 3 > out

@@ -2,10 +2,7 @@
 # Runs the built program on long flights whose recovery is stuck, while its peers' checkpoints pile
 # up. Each takes seconds. It would take minutes if each answer looked through them all.
 set -eu
-
-expect_line() {
-  grep -qE -- "$1" out || { echo "expected a line like '$1', but got:"; tail -n 20 out; exit 1; }
-}
+. "$(dirname "$0")/helpers.sh"
 
 "$PROGRAM" --ticks 100000 --pages 16384 --flip-chance 0.1 --restart-every 40000 \
   --checkpoint-every 1 --runs 1 > out
