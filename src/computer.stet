@@ -1,6 +1,7 @@
 // The rules that each flight computer follows. It knows only its own state and what it's sent.
-// This file has that state, and its parts have what the computer does.
+// This file has that state, and its parts have what the computer does, and what's claimed of that.
 part computer/phases, computer/with_ground, computer/with_peers
+part computer/rules, computer/bookkeeping
 
 import ./crew { Id }
 import ./ground { Downlink, Uplink }
@@ -77,6 +78,15 @@ pub type Computer {
   claim every method { @page_count() == (old self).page_count() }
   claim every method { identical(@rotation.plan, old @rotation.plan) }
 
+  // Only a step moves it to another phase, or a check to another checkpoint.
+  claim every pub method except [step] {
+    if old @phase is :checking(before) {
+      @phase is :checking(job) and job.checkpoint == before.checkpoint
+    } else {
+      identical(@phase, old @phase)
+    }
+  }
+
 pub spec fn Computer.page_count(self) -> Size { @memory.pages.size }
 
 // The commands that it has executed, and then those that it's about to.
@@ -146,18 +156,4 @@ fn Computer.next_command(self) -> Int { @memory.executed + @queue.size }
 // This computer's own version of a checkpoint, if it holds one.
 fn Computer.checkpoint_at(self, sequence: Int) -> Checkpoint? {
   Checkpoint { sequence, root: try @memory.checksum_at(sequence, root_node) }
-}
-
-// Whether each page that's changed since `before` had failed its check, and is now the
-// checkpoint's.
-spec fn Computer.has_only_mended(self, before: Memory) -> Bool {
-  before.pages.size == @page_count() and every right: List<pages.Page> {
-    if @phase is :checking(job) and right.size == @page_count() and job.aims_at(right) {
-      every number, page in @memory.pages {
-        page == before.pages[number]
-          or (page == right[number]
-            and before.tree.at(@memory.tree.leaf_of(number)) != pages.checksum(page))
-      }
-    }
-  }
 }

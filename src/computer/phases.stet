@@ -6,81 +6,25 @@ const boot_ticks = 10
 // How long a recovery waits for its third peer before it makes do with two.
 const patience_ticks = 100
 
-// Does one tick's work. Nothing else moves a computer from one phase to the next.
+// Does one tick's work.
 pub fn Computer.step(edit self, now: Int) -> Event? {
-  // It restarts exactly when its restart is next in the plan, and that one's tick has come.
+  // The rules, which rules.stet spells out.
   claim if now >= 0 {
-    (result is some(:restarted))
-      == (old @phase is :working
-        and (old @rotation).is_my_turn()
-        and now >= @rotation.plan.tick_of((old @rotation).next()))
+    (result is some(:restarted)) == (old self).is_due_to_restart(now)
   }
 
-  claim @restarts_begun()
-    == (old self).restarts_begun() + if result is some(:restarted) { 1 } else { 0 }
-  claim if result is some(:restarted) { identical(@rotation, old @rotation) }
-
-  // A recovery takes up only a checkpoint that's trusted, and then keeps to it.
-  claim if @phase.target() is some(checkpoint) {
-    (old @phase).target() == checkpoint or (old @vouchers).trusts(checkpoint)
-  }
-
-  // So does an agreement, and a computer never vouches in a peer's name.
-  claim @agreed[@id] == (old @agreed)[@id] or any list in (old @vouchers).by_peer {
-    any checkpoint in list {
-      checkpoint.sequence == @agreed[@id] and (old @vouchers).trusts(checkpoint)
-    }
-  }
-
-  claim every peer, list in @vouchers.by_peer {
-    if @phase is :booting(_) and old @phase is :working {
-      list.is_empty()
-    } else {
-      list == (old @vouchers).by_peer[peer]
-    }
-  }
-
-  // Replay begins only when the pages, hashed afresh, give that checkpoint's root.
-  claim if @phase is :replaying and old @phase is not :replaying {
-    old @phase is :checking(job) and tree.root_of(@memory.pages) == job.checkpoint.root
-  }
-
-  // If that's the right root, the computer is sound again, whatever was damaged before.
-  claim if @phase is :replaying and old @phase is :checking(job) {
-    spec right = ideal.pages_after(@page_count(), @memory.history)
-    if job.checkpoint.root == tree.root_of(right) and not tree.collide(@memory.pages, right) {
-      @is_sound()
-    }
-  }
-
-  // It then stays sound, and executes each command once, in order. Only the rollback goes back.
+  claim @recovers_only_to_trusted(old self)
+  claim @agrees_only_on_trusted(old self)
+  claim @invents_no_vouchers(old self)
+  claim @replays_only_after_check(old self)
+  claim @is_sound_after_right_check(old self)
   claim if (old self).is_sound() { @is_sound() }
-  claim if @phase is :checking(_) and old @phase is :reaching(_) {
-    @commands().is_prefix_of((old self).commands())
-  } else {
-    @commands() == (old self).commands()
-  }
+  claim @keeps_commands_in_order(old self)
+  claim @rejoins_only_after_replay(old self)
+  claim @stays_safe(old self)
 
-  // One faulty peer can't lead it astray.
-  claim every commands: List<Command> {
-    every faulty in 0..4 {
-      if (old self).commands().is_prefix_of(commands)
-          and (old self).is_safe_from(faulty, commands) {
-        @is_safe_from(faulty, commands)
-      }
-    }
-  }
-
-  // A recovery ends only by replaying all that the ground has announced since the restart.
-  claim if @phase is :booting(_) and old @phase is :working { @issued is none }
-  claim if old @phase is not :working { @issued == old @issued }
-  claim @acknowledged() == (old self).acknowledged() or @acknowledged() == 0
-  claim @recoveries()
-    == (old self).recoveries()
-      + if @phase is :working and old @phase is not :working { 1 } else { 0 }
-  claim if @phase is :working and old @phase is not :working {
-    old @phase is :replaying and @issued is some(count) and @memory.executed >= count
-  }
+  // Only other proofs need this.
+  claim @is_accounted_after_step(old self, result)
 
   match @phase {
     :working => {

@@ -35,12 +35,7 @@ pub fn Computer.receive_uplink(edit self, uplink: Uplink) {
 pub fn Computer.receive_upload(edit self, upload: Upload) {
   // It can only mend a damaged page during a check. It has no say in turns, trust or votes.
   claim identical(self, Computer { ..old self, phase: @phase, memory: @memory })
-  claim if old @phase is :checking(before) {
-    @phase is :checking(job) and job.checkpoint == before.checkpoint
-  } else {
-    identical(self, old self)
-  }
-
+  claim old @phase is :checking(_) or identical(self, old self)
   claim @has_only_mended(old @memory) and @commands() == (old self).commands()
   claim if old @phase is :checking(before) and before.is_idle() {
     @phase is :checking(job) and job.is_idle() and identical(@memory, old @memory)
@@ -58,9 +53,7 @@ pub fn Computer.downlink(self, now: Int) -> Downlink? {
   claim if result is some(message) and @phase is not :working { message.votes.is_empty() }
 
   // A vote carries the count of its computer's restarts, so that the next one withdraws it.
-  claim if result is some(message) {
-    message.restarts == @rotation.finished[@id] + if @phase is :working { 0 } else { 1 }
-  }
+  claim if result is some(message) { message.restarts == @restarts_begun() }
 
   // A sound computer's every vote is the right result of the command that it's cast for.
   claim if result is some(message) {

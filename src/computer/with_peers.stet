@@ -6,59 +6,21 @@ const recent_checkpoints = 4
 
 // Returns the reply, if there is one.
 pub fn Computer.receive(edit self, letter: Letter) -> Letter? {
-  // No letter can move a computer to another phase, or a check to another checkpoint.
-  claim if old @phase is :checking(before) {
-    @phase is :checking(job) and job.checkpoint == before.checkpoint
-  } else {
-    identical(@phase, old @phase)
-  }
-
-  // Nor can one speak for the ground, or for this computer.
-  claim @agreed[@id] == (old @agreed)[@id]
-  claim @issued == old @issued and @acknowledged() == (old self).acknowledged()
-
-  // A status can change only its own sender's count of recoveries, to the one that it gives.
-  claim @restarts_begun() == (old self).restarts_begun()
-    and @recoveries() == (old self).recoveries()
-  claim every peer in 0..4 {
-    @rotation.finished[peer] == (old @rotation).finished[peer]
-      or (peer == letter.from
-        and letter.message is :status(status)
-        and @rotation.finished[peer] == status.recoveries)
-  }
+  // No letter can speak for the ground, or for this computer.
+  claim @issued == old @issued and @agreed[@id] == (old @agreed)[@id]
+  claim @commands() == (old self).commands() and @results == old @results
 
   // Only an answer during a check can touch the memory.
-  claim @commands() == (old self).commands() and @results == old @results
   claim (old @phase is :checking(_) and letter.message is :answer(_))
     or identical(@memory, old @memory)
 
-  // It can only put in the checkpoint's own page, in place of one that failed its check.
+  // The other rules, which rules.stet spells out.
   claim @has_only_mended(old @memory)
+  claim @files_vouchers_under_sender(old self, letter)
+  claim @stays_safe_despite(old self, letter)
 
-  // Nothing that one faulty peer sends can lead it astray.
-  claim every commands: List<Command> {
-    every faulty in 0..4 {
-      if (old self).is_safe_from(faulty, commands)
-          and (letter.from == faulty or letter.is_right(@page_count(), commands)) {
-        @is_safe_from(faulty, commands)
-      }
-    }
-  }
-
-  // A status is filed under its sender, unless it's from before that peer's last recovery.
-  claim every peer in 0..4 {
-    @vouchers.by_peer[peer]
-      == if letter.message is :status(status)
-          and peer == letter.from
-          and peer != @id
-          and @phase is not :booting(_)
-          and status.recoveries >= (old @rotation).finished[peer] {
-            status.vouches_for
-          } else {
-            (old @vouchers).by_peer[peer]
-          }
-  }
-
+  // Only other proofs need these.
+  claim @is_accounted_after_letter(old self, letter)
   claim if result is some(reply) { reply.message is :answer(_) }
 
   if @phase is :booting(_) or letter.from == @id { return none }
@@ -130,12 +92,8 @@ pub fn Computer.letters(self, heartbeat: Size) -> List<Letter> {
 // it.
 pub fn Computer.note_questions(edit self, now: Int) {
   claim identical(self, Computer { ..old self, phase: @phase })
-  claim if old @phase is :checking(before) {
-    @phase is :checking(job)
-      and job.checkpoint == before.checkpoint
-      and job.is_idle() == before.is_idle()
-  } else {
-    identical(@phase, old @phase)
+  claim if old @phase is :checking(before) and @phase is :checking(job) {
+    job.is_idle() == before.is_idle()
   }
 
   if edit @phase is :checking(job) { job.note_questions(now) }
