@@ -120,7 +120,7 @@ them all.
 is a computer's answer to a command, and a *root* is the checksum at the top of its tree of pages.
 
 The proofs take it that bits flip only in the working pages, as in the simulator. They don't cover
-damage to checksums, saved old pages, messages, or a computer's record of whose turn it is.
+damage to checksums, saved old pages, messages, or a computer's record of whose restart is next.
 
 Of every flight, with or without rescue or extra restarts, whichever messages are lost, late or reordered:
 - **No two computers are ever recovering at once.**
@@ -151,7 +151,7 @@ Of each computer:
   from before the check is kept.
 - **The root covers every page,** so two memories that have the same root have the same pages. †
 - **A repair replaces only a page that failed its check, and only with the checkpoint's own page,**
-  whatever the peers or the ground send. † An upload changes nothing about turns or trust.
+  whatever the peers or the ground send. † An upload changes nothing about restarts or trust.
 - **Once it has passed a check against a right checkpoint, its votes are right, and so is each
   checkpoint that it vouches for,** until one of its bits flips or its next check begins. † A trusted
   checkpoint can be wrong, if two peers have the same damage.

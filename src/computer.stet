@@ -66,7 +66,7 @@ pub type Computer {
 }
   claim @rotation.me == @id and @vouchers.me == @id
   // A computer recovers only when its own restart is next in the plan.
-  claim @phase is :working or @rotation.is_my_turn()
+  claim @phase is :working or @rotation.is_mine_next()
   // It asks for no page but a damaged one.
   claim if @phase is :checking(job) { job.wants_only_damage(@memory.tree) }
 

@@ -79,7 +79,7 @@ test "a damaged computer is outvoted, and its last good checkpoint is kept" {
   }
 }
 
-test "repeated and early commands aren't executed out of turn" {
+test "repeated and early commands aren't executed out of order" {
   var alone = Computer.new(0, small)
   command = Command { page: 0, slot: 0, amount: 1 }
   for first_command in [5, 0, 0, 1] {
@@ -205,7 +205,7 @@ test "a silent peer doesn't keep a computer from recovering" {
 fn flawless(sequence: Int) -> Memory {
   var held = Memory.new(small.page_count)
   for _ in 0..sequence { _ = held.execute(add_one) }
-  held.take_snapshot()
+  held.mark_checkpoint()
   held
 }
 

@@ -9,7 +9,7 @@ pub type Memory {
   pub readonly pages: List<Page>,
   pub readonly tree: Tree,
   pub readonly executed: Int = 0,
-  snapshots: List<Int> = [0],  // the sequence of each checkpoint that it holds, oldest first
+  sequences: List<Int> = [0],  // of the checkpoints that it holds, oldest first
   // What has been overwritten since those. The rest is shared with the working pages, so damage to
   // a working page may damage a checkpoint too.
   old_pages: Past<Page> = past.empty(),
@@ -17,10 +17,10 @@ pub type Memory {
   swept_to: Int = 0,  // Those two hold nothing from before this checkpoint.
   // The commands that have been executed, and not rolled back.
   pub readonly history: ProofOnly<List<Command>> = proof_only([]),
-} where snapshots.size >= 1
+} where sequences.size >= 1
   claim @tree.page_count() == @pages.size and @history.size == @executed
-  claim every later, sequence in @snapshots {
-    0 <= sequence <= @executed and every earlier in 0..later { @snapshots[earlier] <= sequence }
+  claim every later, sequence in @sequences {
+    0 <= sequence <= @executed and every earlier in 0..later { @sequences[earlier] <= sequence }
   }
 
   claim @has_saved_nothing_since(@newest_sequence() + 1)
@@ -41,7 +41,7 @@ pub type Memory {
 // Whether the pages, the tree, and each checkpoint's pages and root, are just what the commands
 // should have made.
 pub spec fn Memory.is_sound(self) -> Bool {
-  @has_right_pages() and @tree.covers(@pages) and every sequence in @snapshots {
+  @has_right_pages() and @tree.covers(@pages) and every sequence in @sequences {
     @recalls(sequence, ideal.pages_after(@pages.size, @history[..sequence]))
   }
 }
@@ -61,7 +61,7 @@ spec fn Memory.recalls(self, sequence: Int, earlier: [Page]) -> Bool {
 
 // Whether it has been rolled back, and has executed nothing since.
 pub spec fn Memory.is_rolled_back(self) -> Bool {
-  @snapshots == [@executed] and @has_saved_nothing_since(@executed)
+  @sequences == [@executed] and @has_saved_nothing_since(@executed)
 }
 
 spec fn Memory.has_saved_nothing_since(self, first: Int) -> Bool {
@@ -94,7 +94,8 @@ pub fn Memory.execute(edit self, command: Command) -> u32 {
   answer
 }
 
-// Saves a page and the checksums above it, if this is their first change since the last snapshot.
+// Saves a page and the checksums above it, if this is their first change since the last
+// checkpoint.
 fn Memory.preserve(edit self, page_number: Size) {
   claim @old_pages.first_since(page_number, @newest_sequence()) is not none
   claim @old_checksums.first_since(root_node, @newest_sequence()) is not none
@@ -126,23 +127,24 @@ pub fn Memory.flip(edit self, page_number: Size, bit: Bit) {
   pages.flip(edit @pages[page_number], bit)
 }
 
-pub fn Memory.take_snapshot(edit self) { @snapshots.push(@executed) }
+// Holds the present state as a checkpoint. Nothing is copied until a command overwrites it.
+pub fn Memory.mark_checkpoint(edit self) { @sequences.push(@executed) }
 
-pub fn Memory.oldest_sequence(self) -> Int { @snapshots[0] }
+pub fn Memory.oldest_sequence(self) -> Int { @sequences[0] }
 
-fn Memory.newest_sequence(self) -> Int { @snapshots[@snapshots.size - 1] }
+fn Memory.newest_sequence(self) -> Int { @sequences[@sequences.size - 1] }
 
-// The sequences of the last `count` snapshots that aren't after `limit`.
+// The sequences of the last `count` checkpoints that aren't after `limit`.
 pub fn Memory.recent_sequences(self, count: Size, limit: Int) -> List<Int> {
-  end = @snapshots.partition_point(sequence => sequence <= limit)
-  copy @snapshots[..end].last_items(count)
+  end = @sequences.partition_point(sequence => sequence <= limit)
+  copy @sequences[..end].last_items(count)
 }
 
 fn Memory.holds(self, sequence: Int) -> Bool {
-  @snapshots.get(@snapshots.partition_point(each => each < sequence)) == sequence
+  @sequences.get(@sequences.partition_point(each => each < sequence)) == sequence
 }
 
-// A node's checksum at a checkpoint, or none if there's no such node or snapshot.
+// A node's checksum at a checkpoint, or none if there's no such node or checkpoint.
 pub fn Memory.checksum_at(self, sequence: Int, node: Int) -> Checksum? {
   claim if @is_sound() and node == root_node and result is some(root) {
     ideal.is_root(@pages.size, @history, sequence, root)
@@ -153,16 +155,16 @@ pub fn Memory.checksum_at(self, sequence: Int, node: Int) -> Checksum? {
   @old_checksums.at(node, sequence) else @tree.at(node)
 }
 
-// A page at a checkpoint, or none if there's no such page or snapshot.
+// A page at a checkpoint, or none if there's no such page or checkpoint.
 pub fn Memory.page_at(self, sequence: Int, page_number: Int) -> Page? {
   if not @holds(sequence) { return none }
   @old_pages.at(page_number, sequence) else @pages.get(page_number)
 }
 
-// Drops the snapshots before `sequence`, apart from the newest of all.
+// Drops the checkpoints before `sequence`, apart from the newest of all.
 pub fn Memory.forget_before(edit self, sequence: Int) {
-  older = @snapshots[..@snapshots.size - 1].partition_point(each => each < sequence)
-  @snapshots.remove_range(0, older)
+  older = @sequences[..@sequences.size - 1].partition_point(each => each < sequence)
+  @sequences.remove_range(0, older)
 
   // A sweep visits all that's saved, so it waits until most of that is no longer needed.
   oldest = @oldest_sequence()
@@ -172,7 +174,7 @@ pub fn Memory.forget_before(edit self, sequence: Int) {
   @swept_to = oldest
 }
 
-// Undoes the commands after a checkpoint. The other snapshots go, since they may hold damage.
+// Undoes the commands after a checkpoint. The other checkpoints go, since they may hold damage.
 pub fn Memory.roll_back(edit self, sequence: Int) {
   claim @executed == sequence and @history.is_prefix_of(old @history) and @is_rolled_back()
 
@@ -181,7 +183,7 @@ pub fn Memory.roll_back(edit self, sequence: Int) {
     if @old_pages.at(number, sequence) is some(earlier) { page = earlier }
   }
 
-  @snapshots = [sequence]
+  @sequences = [sequence]
   @old_pages = past.empty()
   @old_checksums = past.empty()
   @swept_to = sequence

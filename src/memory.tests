@@ -1,8 +1,8 @@
 type Number = Int where 0 <= it < 5
-type Step = add(Number, amount: u32) | snapshot
+type Step = add(Number, amount: u32) | checkpoint
 
 // The model keeps a whole copy of the pages for each checkpoint.
-test "snapshots match whole copies" (steps: List<Step>, choice: u8) {
+test "checkpoints match whole copies" (steps: List<Step>, choice: u8) {
   var memory = Memory.new(5), plain = pages.at_launch(5), executed = 0
   var copies = Map.of_pairs([(0, plain)])
   for step in steps {
@@ -12,8 +12,8 @@ test "snapshots match whole copies" (steps: List<Step>, choice: u8) {
         executed += 1
         expect memory.execute(Command { page: number, slot: 3, amount }) == plain[number][3]
       }
-      :snapshot => if not copies.has(executed) {
-        memory.take_snapshot()
+      :checkpoint => if not copies.has(executed) {
+        memory.mark_checkpoint()
         copies[executed] = plain
       }
     }
@@ -38,7 +38,7 @@ test "snapshots match whole copies" (steps: List<Step>, choice: u8) {
   expect memory.tree == Tree.of(copies[chosen])
 }
 
-type Change = add(Number) | snapshot | flip(Number) | forget(u8) | roll_back(u8)
+type Change = add(Number) | checkpoint | flip(Number) | forget(u8) | roll_back(u8)
 
 // The model's copy of a checkpoint, with the pages that no command has changed since.
 data WholeCopy { sequence: Int, contents: List<Page>, tree: Tree, shared: Set<Int> }
@@ -48,7 +48,7 @@ fn whole_copy(memory: Memory) -> WholeCopy {
   WholeCopy { sequence: memory.executed, contents: memory.pages, tree: memory.tree, shared }
 }
 
-test "snapshots match whole copies while bits flip, and some are dropped or gone back to" (
+test "checkpoints match whole copies while bits flip, and some are dropped or gone back to" (
   changes: List<Change>,
 ) {
   var memory = Memory.new(5)
@@ -59,8 +59,8 @@ test "snapshots match whole copies while bits flip, and some are dropped or gone
         _ = memory.execute(Command { page: number, slot: 3, amount: 1 })
         for edit each in copies { _ = each.shared.swap_remove(number) }
       }
-      :snapshot => if copies.last()?.sequence != memory.executed {
-        memory.take_snapshot()
+      :checkpoint => if copies.last()?.sequence != memory.executed {
+        memory.mark_checkpoint()
         copies.push(whole_copy(memory))
       }
       :flip(number) => {
@@ -94,7 +94,7 @@ test "what was saved for dropped checkpoints doesn't pile up" {
   var memory = Memory.new(100)
   for page in 0..100 {
     _ = memory.execute(Command { page, slot: 0, amount: 1 })
-    memory.take_snapshot()
+    memory.mark_checkpoint()
     memory.forget_before(memory.executed - 10)
   }
 
@@ -119,7 +119,7 @@ test "a rollback keeps no checkpoint or saved page from before the check" {
   var memory = Memory.new(2)
   command = Command { page: 0, slot: 0, amount: 1 }
   _ = memory.execute(command)
-  memory.take_snapshot()
+  memory.mark_checkpoint()
   good = memory.pages[0]
   memory.flip(0, 9)
   _ = memory.execute(command)  // This saves the damaged page.
@@ -146,7 +146,7 @@ test "recent sequences stop at the limit" {
   var memory = Memory.new(1)
   for _ in 0..5 {
     _ = memory.execute(Command { page: 0, slot: 0, amount: 1 })
-    memory.take_snapshot()
+    memory.mark_checkpoint()
   }
 
   expect memory.recent_sequences(2, 3) == [2, 3]

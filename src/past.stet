@@ -30,7 +30,7 @@ pub fn empty<T: Plain>() -> Past<T> {
   Past { by_number: Map() }
 }
 
-// The value at a checkpoint, or none if it hasn't been overwritten since.
+// The value at checkpoint `sequence`, or none if it hasn't been overwritten since.
 pub fn Past.at(self, number: Int, sequence: Int) -> T? {
   claim identical(result, @first_since(number, sequence))
 
@@ -41,23 +41,23 @@ pub fn Past.at(self, number: Int, sequence: Int) -> T? {
   versions.get(versions.partition_point(each => each.sequence < sequence))?.value
 }
 
-// Saves a value that's about to be overwritten. Returns false if one has been since that
-// checkpoint.
-pub fn Past.save(edit self, number: Int, checkpoint: Int, value: T) -> Bool {
-  claim result == ((old self).first_since(number, checkpoint) is none)
+// Saves a value that's about to be overwritten. Returns false if one has been since checkpoint
+// `sequence`.
+pub fn Past.save(edit self, number: Int, sequence: Int, value: T) -> Bool {
+  claim result == ((old self).first_since(number, sequence) is none)
   claim every each: Int {
-    every sequence: Int {
+    every since: Int {
       identical(
-        @first_since(each, sequence),
-        (old self).first_since(each, sequence)
-          else (if each == number and sequence <= checkpoint { some(value) } else { none }),
+        @first_since(each, since),
+        (old self).first_since(each, since)
+          else (if each == number and since <= sequence { some(value) } else { none }),
       )
     }
   }
 
   edit versions = @by_number.get_or_insert(number, [])
-  if versions.last() is some(newest) and newest.sequence >= checkpoint { return false }
-  versions.push(Version { sequence: checkpoint, value })
+  if versions.last() is some(newest) and newest.sequence >= sequence { return false }
+  versions.push(Version { sequence, value })
   true
 }
 

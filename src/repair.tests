@@ -143,7 +143,7 @@ test "a peer answers promptly about any page or branch at any checkpoint, howeve
   count = 100_000
   for _ in 0..count {
     _ = peer.execute(pages.Command { page: 0, slot: 0, amount: 1 })
-    peer.take_snapshot()
+    peer.mark_checkpoint()
   }
 
   for page in [1, 2] { _ = peer.execute(pages.Command { page, slot: 0, amount: 1 }) }

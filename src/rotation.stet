@@ -1,5 +1,6 @@
-// Whose turn it is to restart. Each computer tells the others how many recoveries it has finished,
-// and waits to hear from every one of them, so a lost or late message can only delay a restart.
+// Whose restart is next, be it a turn or an extra one. Each computer tells the others how many
+// recoveries it has finished, and waits to hear from every one of them, so a lost or late message
+// can only delay a restart.
 import ./crew { Id }
 import ./plan { Plan, Progress, Restart }
 
@@ -21,13 +22,13 @@ pub type Rotation {
 pub fn Rotation.new(me: Id, take plan: Plan) -> Rotation { Rotation { me, plan } }
 
 pub fn Rotation.hear(edit self, peer: Id, finished: Int) {
-  // Hearsay changes only the speaker's own count, and never takes a turn away.
+  // Hearsay changes only the speaker's own count, and a computer that's next stays next.
   claim @me == old @me
   claim every id in 0..crew.size {
     if id != peer or id == @me { @finished[id] == old @finished[id] }
   }
 
-  claim if old @is_my_turn() { @is_my_turn() }
+  claim if old @is_mine_next() { @is_mine_next() }
 
   if peer == @me or finished <= @finished[peer] { return }
   @finished[peer] = finished
@@ -38,25 +39,25 @@ pub fn Rotation.hear(edit self, peer: Id, finished: Int) {
 pub fn Rotation.next(self) -> Restart { @plan.next(@progress) }
 
 // True once every restart ahead of this computer's next one is known to have finished.
-pub fn Rotation.is_my_turn(self) -> Bool { @next().computer() == @me }
+pub fn Rotation.is_mine_next(self) -> Bool { @next().computer() == @me }
 
 // True from the tick at which any restart is due, until it's known to have finished. So it's true
 // for the whole of a recovery, even to a peer that hasn't heard of it.
 pub fn Rotation.is_anyone_due(self, now: Int) -> Bool { @plan.is_due(@next(), now) }
 
-pub fn Rotation.finish_turn(edit self) {
-  proved require @is_my_turn()
+pub fn Rotation.finish_restart(edit self) {
+  proved require @is_mine_next()
 
   @finished[@me] += 1
   @progress.catch_up(@plan, @finished)
 }
 
-// Two computers that share a plan, and don't overstate their counts to each other, never both have
-// the turn, whatever the other two have told them.
-pub proof fn turns_never_overlap(a: Rotation, b: Rotation) {
+// Two computers that share a plan, and don't overstate their counts to each other, are never both
+// next, whatever the other two have told them.
+pub proof fn restarts_never_overlap(a: Rotation, b: Rotation) {
   require a.me != b.me and identical(a.plan, b.plan)
   require a.finished[b.me] <= b.finished[b.me] and b.finished[a.me] <= a.finished[a.me]
-  claim not (a.is_my_turn() and b.is_my_turn())
+  claim not (a.is_mine_next() and b.is_mine_next())
 
   // The one that's further on has passed the other's restart, and so takes it to have finished.
   if a.progress.place() < b.progress.place() {
@@ -70,12 +71,12 @@ test "the turn goes round in order, once everyone has heard" {
   var all = List.filled_by(4, id => Rotation.new(id, Plan.new(100)))
   for turn in 0..9 {
     owner = turn % 4
-    expect all.filter(each => each.is_my_turn()).map(each => each.me) == [owner]
+    expect all.filter(each => each.is_mine_next()).map(each => each.me) == [owner]
     expect all.all(each => not each.is_anyone_due(100 * turn + 99))
     expect all.all(each => each.is_anyone_due(100 * turn + 100))
 
-    all[owner].finish_turn()
-    expect not all.any(each => each.is_my_turn())
+    all[owner].finish_restart()
+    expect not all.any(each => each.is_mine_next())
     for edit each in all { each.hear(owner, turn / 4 + 1) }
   }
 }
@@ -83,8 +84,8 @@ test "the turn goes round in order, once everyone has heard" {
 test "one peer's false count doesn't stand in for another's" {
   var third = Rotation.new(2, Plan.new(100))
   third.hear(1, Int.max_value())
-  expect not third.is_my_turn()
+  expect not third.is_mine_next()
   third.hear(0, 1)
   third.hear(0, 0)  // This one was delayed.
-  expect third.is_my_turn() and third.is_anyone_due(300)
+  expect third.is_mine_next() and third.is_anyone_due(300)
 }

@@ -276,7 +276,7 @@ fn Satellite.deliver_letters(edit self, now: Size) {
 }
 
 // A working computer that takes its own restart to be next is right about that.
-proof fn Satellite.turn_is_real(self, id: Id) {
+proof fn Satellite.is_really_next(self, id: Id) {
   spec place = @computers[id].rotation.progress.place()
   claim if @computers[id].phase is :working and @plan.computer_at(place) == id {
     place == @starts.size
@@ -299,7 +299,7 @@ fn Satellite.step_computer(edit self, now: Size, id: Id) -> Event? {
     if (old self).is_known_to(restarts) { @is_known_to(restarts) }
   }
 
-  proof @turn_is_real(id)
+  proof @is_really_next(id)
   event = @computers[id].step(now)
   if event is some(:restarted) {
     @starts = proof_only(
@@ -310,9 +310,9 @@ fn Satellite.step_computer(edit self, now: Size, id: Id) -> Event? {
   prove every other in @computers {
     other.id == id or other.phase is :working or @computers[id].phase is :working
   } by {
-    // Both would have the turn, by the same plan.
+    // Both would be next, by the same plan.
     if other.id != id {
-      rotation.turns_never_overlap(other.rotation, @computers[id].rotation)
+      rotation.restarts_never_overlap(other.rotation, @computers[id].rotation)
     }
   }
 

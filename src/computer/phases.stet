@@ -28,7 +28,7 @@ pub fn Computer.step(edit self, now: Int) -> Event? {
 
   match @phase {
     :working => {
-      if @rotation.is_my_turn() and @rotation.is_anyone_due(now) {
+      if @rotation.is_mine_next() and @rotation.is_anyone_due(now) {
         @restart(now)
         return :restarted
       }
@@ -45,7 +45,7 @@ pub fn Computer.step(edit self, now: Int) -> Event? {
       @execute_queue()
       if @issued is some(count) and @memory.executed >= count {
         @phase = :working
-        @rotation.finish_turn()
+        @rotation.finish_restart()
         return :rejoined
       }
     }
@@ -55,7 +55,7 @@ pub fn Computer.step(edit self, now: Int) -> Event? {
 }
 
 fn Computer.restart(edit self, now: Int) {
-  proved require @rotation.is_my_turn()
+  proved require @rotation.is_mine_next()
 
   @phase = :booting(now + boot_ticks)
   @vouchers = Vouchers.new(@id)
@@ -128,7 +128,7 @@ fn Computer.execute_queue(edit self) {
     invariant if (old self).is_sound() { @is_sound() }
 
     @results.push_back(@memory.execute(command))
-    if @memory.executed % @config.checkpoint_every == 0 { @memory.take_snapshot() }
+    if @memory.executed % @config.checkpoint_every == 0 { @memory.mark_checkpoint() }
   }
 
   while not @results.is_empty() and @first_vote() < @settled { @results.pop_front() }

@@ -4,7 +4,9 @@ part of computer
 
 // Whether its restart is next in the plan, and that one's tick has come.
 spec fn Computer.is_due_to_restart(self, now: Int) -> Bool {
-  @phase is :working and @rotation.is_my_turn() and now >= @rotation.plan.tick_of(@rotation.next())
+  @phase is :working
+    and @rotation.is_mine_next()
+    and now >= @rotation.plan.tick_of(@rotation.next())
 }
 
 // A recovery takes up only a checkpoint that's trusted, and then keeps to it.

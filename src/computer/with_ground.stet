@@ -33,7 +33,7 @@ pub fn Computer.receive_uplink(edit self, uplink: Uplink) {
 
 // The ground's page is checked like a peer's.
 pub fn Computer.receive_upload(edit self, upload: Upload) {
-  // It can only mend a damaged page during a check. It has no say in turns, trust or votes.
+  // It can only mend a damaged page during a check. It has no say in restarts, trust or votes.
   claim identical(self, Computer { ..old self, phase: @phase, memory: @memory })
   claim old @phase is :checking(_) or identical(self, old self)
   claim @has_only_mended(old @memory) and @commands() == (old self).commands()

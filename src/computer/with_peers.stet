@@ -50,8 +50,8 @@ fn Computer.hear_status(edit self, peer: Id, status: Status) {
   @vouchers.hear(peer, status.vouches_for)
 }
 
-// What to tell the peers at a heartbeat. A repair's open questions go to each peer in turn, which
-// gets past both a lost letter and a peer whose own copy is bad.
+// What to tell the peers at a heartbeat. A repair's open questions go to one peer after another,
+// which gets past both a lost letter and a peer whose own copy is bad.
 pub fn Computer.letters(self, heartbeat: Size) -> List<Letter> {
   // A recovering computer vouches for nothing.
   claim every letter in result {
