@@ -2,11 +2,13 @@
 import cli
 import io
 import ./computer { Config, Interval }
+import ./flips { Flip }
 import ./network { Chance }
 import ./pages { PageCount }
 import ./plan { Extra }
 import ./report
-import ./simulation { Flip, Scenario, Simulation }
+import ./scenario { Scenario }
+import ./simulation { Simulation }
 
 type Runs = u64 where it >= 1
 

@@ -1,6 +1,6 @@
 import ./computer { Config }
 import ./helpers { Loss, Radiation, drop_chance_of, flip_chance_of }
-import ./simulation { Scenario }
+import ./scenario { Scenario }
 
 // Time alone ends a choice, but no wait for the peers. So a copy of the computer is left for a long
 // time with no more messages, to see which it was.
@@ -16,6 +16,7 @@ test "a recovery is said to wait for its peers' word exactly when it can't go on
     drop_chance: drop_chance_of(loss),
     flip_chance: flip_chance_of(radiation),
     flips: [],
+    upload_every: 20,
   })
 
   for _ in 0..600 {

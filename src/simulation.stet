@@ -1,46 +1,19 @@
 // Flies the satellite through a scenario, and judges it against a memory that's never damaged.
+part simulation/guarantees
+
 import random
-import ./computer { Config, Event, Interval }
+import ./computer { Event }
 import ./crew { Id }
 import ./faults { Faults }
+import ./flips { Flip }
 import ./ground { Ground }
 import ./ideal
 import ./memory { Memory }
-import ./network { Chance }
-import ./pages { Bit, Command }
+import ./pages { Command }
 import ./repair { Fetch }
 import ./satellite { Satellite }
+import ./scenario { Scenario }
 import ./trust { Checkpoint }
-
-pub data Flip { tick: Size, computer: Id, page: Size, bit: Bit }
-
-pub Flip is Shown {
-  fn text(self) -> Text { "{@tick}:{crew.name(@computer)}:{@page}:{@bit}" }
-}
-
-pub Flip is FromText {
-  misfit = "must be TICK:COMPUTER:PAGE:BIT, with a computer from A to D and a bit from 0 to 511"
-
-  fn read(text: Str) -> Flip? {
-    [tick, name, page, bit] = text.split(':').list() else return none
-    Flip {
-      tick: try Size.of(try tick.to_int()),
-      computer: try crew.named(name),
-      page: try Size.of(try page.to_int()),
-      bit: try Bit.of(try bit.to_int()),
-    }
-  }
-}
-
-pub data Scenario {
-  seed: u64,
-  config: Config,
-  command_every: Interval,      // in ticks
-  drop_chance: Chance,          // for each message
-  flip_chance: Chance,          // for each computer at each tick
-  flips: List<Flip>,            // besides the random ones
-  upload_every: Interval = 20,  // in ticks, if the config turns rescue on
-}
 
 pub data Recovery {
   computer: Id,
@@ -99,70 +72,6 @@ pub type Simulation {
   claim every number, value in @right_results {
     ideal.is_result(@craft.page_count(), @station.commands, number, value)
   }
-
-// One faulty computer never gets a wrong result accepted, at any tick of any flight.
-pub proof fn one_fault_does_no_harm(flight: Simulation, faulty: Id) {
-  require flight.craft.is_only_hit_in(faulty)
-  claim flight.station.has_right_results(flight.scenario.config.page_count)
-
-  // Each result needed a second vote, and all that the other three sent was right.
-  flight.station.outvotes(faulty, flight.scenario.config.page_count)
-}
-
-// No vote from before a restart can count once its computer has rejoined.
-pub proof fn old_votes_are_gone(flight: Simulation, id: Id, number: Int) {
-  require flight.craft.computers[id].phase is :working
-  claim if flight.station.vote_of(id, number) is some(value) {
-    any message in flight.station.heard {
-      message.from == id
-        and message.vote_on(number) == value
-        and message.restarts >= flight.craft.computers[id].recoveries()
-    }
-  }
-}
-
-// No two of a flight's uploads are closer than its options allow.
-pub proof fn uploads_are_spaced(flight: Simulation, earlier: Int, later: Int) {
-  require 0 <= earlier < later < flight.craft.pages_uploaded()
-  claim flight.station.upload_ticks()[later] - flight.station.upload_ticks()[earlier]
-    >= flight.scenario.upload_every
-}
-
-// An extra restart was asked for, isn't early, and hasn't happened before.
-pub proof fn extras_happen_once(flight: Simulation, place: Int) {
-  require 0 <= place < flight.craft.starts.size
-
-  spec start = flight.craft.starts[place]
-  claim if start.restart is :extra(extra) {
-    flight.scenario.config.extra_restarts.has(extra)
-      and start.computer == extra.computer
-      and start.tick >= extra.tick
-      and every earlier in 0..place { flight.craft.starts[earlier].restart != start.restart }
-  } by {
-    prove every earlier in 0..place { flight.craft.starts[earlier].restart != start.restart } by {
-      if flight.craft.plan.extra_at(earlier) is not none {
-        flight.craft.plan.never_repeats(earlier, place)
-      }
-    }
-  }
-}
-
-// Whatever extra restarts come between them, the others go round from A, and none is early.
-pub proof fn turns_go_round(flight: Simulation, place: Int) {
-  require 0 <= place < flight.craft.starts.size
-
-  spec start = flight.craft.starts[place]
-  spec earlier_turns = flight.craft.starts[..place].count(each => each.restart is :turn(_))
-  claim if start.restart is :turn(_) {
-    start.computer == earlier_turns % 4
-      and start.tick >= (earlier_turns + 1) * flight.scenario.config.restart_every
-  }
-
-  prove every count in 0..=place {
-    flight.craft.starts[..count].count(each => each.restart is :turn(_))
-      == count - flight.craft.plan.extras_before(count)
-  }
-}
 
 pub fn Simulation.new(scenario: Scenario) -> Simulation {
   flawless = Memory.new(scenario.config.page_count)

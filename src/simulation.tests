@@ -1,10 +1,21 @@
+import ./computer { Config, Interval }
 import ./faults { Period }
 import ./helpers { Loss, Radiation, drop_chance_of, flip_chance_of, from_peers }
+import ./network { Chance }
+import ./pages { Bit }
 import ./plan { Extra }
 
 fn quiet_but_for(take flips: List<Flip>) -> Scenario {
   config = Config { page_count: 4, checkpoint_every: 8, restart_every: 100 }
-  Scenario { seed: 1, config, command_every: 2, drop_chance: 0.0, flip_chance: 0.0, flips }
+  Scenario {
+    seed: 1,
+    config,
+    command_every: 2,
+    drop_chance: 0.0,
+    flip_chance: 0.0,
+    flips,
+    upload_every: 20,
+  }
 }
 
 fn flown(scenario: Scenario, ticks: Size) -> Simulation {
@@ -67,7 +78,7 @@ fn same_damage_twice(
 ) -> Scenario {
   config = Config { page_count: 1, checkpoint_every: 16, restart_every: 250 }
   flips = [flip(0, 0, 0, 0), flip(tick, second, 0, 0)]
-  Scenario { seed, config, command_every, drop_chance, flip_chance: 0.0, flips }
+  Scenario { ..quiet_but_for(flips), seed, config, command_every, drop_chance }
 }
 
 // The second is hit one tick after A has rejoined. It's so far behind that it has yet to vote on a
@@ -127,7 +138,7 @@ test "two damaged computers don't stop the rotation while two peers vouch for an
 
   config = Config { page_count: 4, checkpoint_every, restart_every: 250 }
   flight =
-    flown(Scenario { seed, config, command_every, drop_chance: 0.7, flip_chance: 0.0, flips }, 3000)
+    flown(Scenario { ..quiet_but_for(flips), seed, config, command_every, drop_chance: 0.7 }, 3000)
   expect flight.recoveries.size >= 8 and flight.faults.is_damaged == [false; 4]
 }
 
