@@ -1,5 +1,4 @@
 // The four computers, and the simulated links that join them to each other and to the ground.
-import random
 import ./computer { Computer, Config, Event }
 import ./crew { Id }
 import ./ground { Downlink, Ground, Uplink }
@@ -10,6 +9,7 @@ import ./pages { Bit, Command }
 import ./plan { Extra, Plan, Progress, Restart }
 import ./rescue { Upload }
 import ./rotation
+import ./streams { Stream }
 
 const heartbeat_ticks = 4
 
@@ -106,10 +106,10 @@ pub fn Satellite.new(config: Config, drop_chance: Chance, seed: u64) -> Satellit
   Satellite {
     computers: List.filled_by(crew.size, id => Computer.new(id, config)),
     plan: proof_only(Plan.new(config.restart_every, config.extra_restarts)),
-    bus: network.link(drop_chance, random.stream(seed, 0)),
-    downlink: network.link(drop_chance, random.stream(seed, 1)),
-    uplink: network.link(drop_chance, random.stream(seed, 2)),
-    uploads: network.link(drop_chance, random.stream(seed, 5)),
+    bus: network.link(drop_chance, Stream.bus.rng(seed)),
+    downlink: network.link(drop_chance, Stream.downlink.rng(seed)),
+    uplink: network.link(drop_chance, Stream.uplink.rng(seed)),
+    uploads: network.link(drop_chance, Stream.uploads.rng(seed)),
   }
 }
 

@@ -1,3 +1,4 @@
+import random
 import ./helpers { Loss, drop_chance_of }
 import ./pages { Command }
 

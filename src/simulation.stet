@@ -13,6 +13,7 @@ import ./pages { Command }
 import ./repair { Fetch }
 import ./satellite { Satellite }
 import ./scenario { Scenario }
+import ./streams { Stream }
 import ./trust { Checkpoint }
 
 pub data Recovery {
@@ -30,7 +31,6 @@ pub type Simulation {
   pub readonly now: Size = 0,
   pub readonly craft: Satellite,
   pub readonly station: Ground,
-  // These are apart, so that a change to one option leaves the other events where they were.
   command_rng: random.Rng,
   flip_rng: random.Rng,
   flawless: Memory,
@@ -83,8 +83,8 @@ pub fn Simulation.new(scenario: Scenario) -> Simulation {
     } else {
       Ground.with_rescue(scenario.config.page_count, scenario.upload_every)
     },
-    command_rng: random.stream(scenario.seed, 3),  // The satellite's links use 0 to 2, and 5.
-    flip_rng: random.stream(scenario.seed, 4),
+    command_rng: Stream.commands.rng(scenario.seed),
+    flip_rng: Stream.flips.rng(scenario.seed),
     right_checkpoints: Set.of([Checkpoint { sequence: 0, root: flawless.tree.root() }]),
     flawless,
   }
