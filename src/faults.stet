@@ -4,8 +4,14 @@ import ./crew { Id }
 // Ticks in a row at which too many computers were damaged.
 pub data Period { first: Size, last: Size, computers: List<Id> }
 
+// A computer counts as damaged unless it's healthy.
+pub type Health =
+  | healthy
+  | bad_pages  // since a flip, or since a check against a wrong checkpoint
+  | repaired   // Its pages are right again, but a wrong vote from before may still stand.
+
 pub type Faults {
-  pub readonly is_damaged: [Bool; crew.size] = [false; crew.size],
+  pub readonly health: [Health; crew.size] = [:healthy; crew.size],
   pub readonly excess: List<Period> = [],
 }
   claim every period in @excess { period.first <= period.last }
@@ -16,13 +22,26 @@ spec fn Faults.reports(self, tick: Int) -> Bool {
 
 spec fn Faults.are_two_damaged(self) -> Bool {
   any one in 0..4 {
-    any other in 0..one { @is_damaged[one] and @is_damaged[other] }
+    any other in 0..one {
+      @health[one] is not :healthy and @health[other] is not :healthy
+    }
   }
 }
 
 pub fn Faults.new() -> Faults { Faults {} }
 
-pub fn Faults.mark(edit self, id: Id, is_damaged: Bool) { @is_damaged[id] = is_damaged }
+pub fn Faults.note_bad_pages(edit self, id: Id) { @health[id] = :bad_pages }
+
+pub fn Faults.note_right_pages(edit self, id: Id) {
+  if @health[id] is :bad_pages { @health[id] = :repaired }
+}
+
+// Clears each repaired computer that has no wrong vote standing.
+pub fn Faults.clear_repaired(edit self, has_wrong_open_vote: fn(Id) -> Bool) {
+  for id in 0..crew.size {
+    if @health[id] is :repaired and not has_wrong_open_vote(id) { @health[id] = :healthy }
+  }
+}
 
 // Call this once for each tick, in order.
 pub fn Faults.observe(edit self, now: Size) {
@@ -35,10 +54,10 @@ pub fn Faults.observe(edit self, now: Size) {
   claim if @are_two_damaged() {
     @excess.last() is some(period)
       and period.last == now
-      and every id in 0..4 { not @is_damaged[id] or period.computers.has(id) }
+      and every id in 0..4 { @health[id] is :healthy or period.computers.has(id) }
   }
 
-  if @is_damaged.count(each => each) <= crew.max_faulty { return }
+  if @health.count(each => each is not :healthy) <= crew.max_faulty { return }
   if @excess.last()?.last != now - 1 {
     @excess.push(Period { first: now, last: now, computers: [] })
   }
@@ -46,14 +65,17 @@ pub fn Faults.observe(edit self, now: Size) {
   edit period = @excess[@excess.size - 1]
   period.last = now
   for id in 0..crew.size {
-    if @is_damaged[id] { period.computers.push_unique(id) }
+    if @health[id] is not :healthy { period.computers.push_unique(id) }
   }
 }
 
 test "a period lasts while two or more are damaged, and names all who were" {
   var faults = Faults.new()
   for now, damaged in ["AB", "A", "AC", "ACD", "CD", "", "BD"] {
-    for id in 0..4 { faults.mark(id, damaged.contains(crew.name(id))) }
+    for id in 0..4 {
+      faults.health[id] = if damaged.contains(crew.name(id)) { :bad_pages } else { :healthy }
+    }
+
     faults.observe(now)
   }
 
@@ -62,4 +84,12 @@ test "a period lasts while two or more are damaged, and names all who were" {
     Period { first: 2, last: 4, computers: [0, 2, 3] },
     Period { first: 6, last: 6, computers: [1, 3] },
   ]
+}
+
+test "a computer is damaged until its pages are right and no wrong vote of its own stands" {
+  var faults = Faults.new()
+  for id in 0..3 { faults.note_bad_pages(id) }
+  for id in 1..4 { faults.note_right_pages(id) }
+  faults.clear_repaired(id => id == 1 or id == 3)
+  expect faults.health == [:bad_pages, :repaired, :healthy, :healthy]
 }

@@ -36,7 +36,6 @@ pub type Simulation {
   flawless: Memory,
   right_results: List<u32> = [],
   right_checkpoints: Set<Checkpoint>,
-  has_bad_pages: [Bool; crew.size] = [false; crew.size],
   pub readonly faults: Faults = Faults.new(),
   pub readonly recoveries: List<Recovery> = [],
   pub readonly bits_flipped: Int = 0,
@@ -158,7 +157,7 @@ fn Simulation.irradiate(edit self) {
 
   for flip in flips {
     @craft.flip(flip.computer, flip.page, flip.bit)
-    @has_bad_pages[flip.computer] = true
+    @faults.note_bad_pages(flip.computer)
     @bits_flipped += 1
   }
 }
@@ -166,15 +165,12 @@ fn Simulation.irradiate(edit self) {
 // A wrong vote stands until the ground hears of the restart, which may be after the pages have been
 // repaired. None is still on its way by then, since booting takes longer than any message.
 fn Simulation.observe_faults(edit self) {
-  for id in 0..crew.size {
-    @faults.mark(id, @has_bad_pages[id] or (@faults.is_damaged[id] and @has_wrong_open_vote(id)))
-  }
-
+  @faults.clear_repaired(id => has_wrong_open_vote(@station, @right_results, id))
   @faults.observe(@now)
 }
 
-fn Simulation.has_wrong_open_vote(self, id: Id) -> Bool {
-  @station.open_votes(id).any(((number, vote)) => vote != @right_results[number])
+fn has_wrong_open_vote(station: Ground, right_results: [u32], id: Id) -> Bool {
+  station.open_votes(id).any(((number, vote)) => vote != right_results[number])
 }
 
 // Recoveries never overlap, so an event that doesn't begin one belongs to the last.
@@ -192,9 +188,12 @@ fn Simulation.record(edit self, id: Id, event: Event) {
       recovery.repaired = repaired
 
       // Two peers with the very same damage can vouch for a wrong checkpoint.
-      is_wrong = not @right_checkpoints.has(checkpoint)
-      @has_bad_pages[id] = is_wrong
-      if is_wrong { @wrong_checkpoints += 1 }
+      if @right_checkpoints.has(checkpoint) {
+        @faults.note_right_pages(id)
+      } else {
+        @faults.note_bad_pages(id)
+        @wrong_checkpoints += 1
+      }
     }
     :rejoined => {
       sequence = recovery.checkpoint else panic("a computer rejoins only after its check")

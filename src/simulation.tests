@@ -26,6 +26,10 @@ fn flown(scenario: Scenario, ticks: Size) -> Simulation {
 
 fn flip(tick: Size, id: Id, page: Size, bit: Bit) -> Flip { Flip { tick, computer: id, page, bit } }
 
+fn Simulation.damaged(self) -> List<Int> {
+  [0, 1, 2, 3].filter(id => @faults.health[id] is not :healthy)
+}
+
 test "results keep coming while one computer recovers and another is damaged" {
   flight = flown(quiet_but_for([flip(5, 3, 2, 0)]), 490)
   expect flight.recoveries.map(each => each.began) == [100, 200, 300, 400]
@@ -43,13 +47,13 @@ test "excess faults last from the second flip until the first repair" {
     and computers == [0, 2]
     and flight.recoveries[0].began < last
     and flight.recoveries[0].rejoined == last + 1
-  expect flight.faults.is_damaged == [false; 4]
+  expect flight.damaged().is_empty()
 }
 
 test "the same damage in several computers can win, and is counted" {
   flight = flown(quiet_but_for([flip(0, 1, 0, 0), flip(0, 2, 0, 0), flip(0, 3, 0, 0)]), 190)
   expect flight.wrong_checkpoints == 1 and flight.wrong_results() > 0
-  expect flight.faults.is_damaged == [true; 4]
+  expect flight.damaged() == [0, 1, 2, 3]
   expect flight.faults.excess == [Period { first: 0, last: 189, computers: [1, 2, 3, 0] }]
 }
 
@@ -116,7 +120,7 @@ test "a repaired computer counts as damaged while its wrong vote can still win" 
   }
 
   expect flight.wrong_results() > 0
-  expect flight.faults.excess[0].first == tick and not flight.faults.is_damaged[0]
+  expect flight.faults.excess[0].first == tick and not flight.damaged().has(0)
 }
 
 // The other three disagree, so A's right votes stay open.
@@ -125,7 +129,7 @@ test "a repaired computer whose open votes are right doesn't count as damaged" {
   flips = [flip(1, 1, 0, 0), flip(1, 2, 0, 1), flip(1, 3, 0, 2), flip(200, 0, 0, 3)]
   flight = flown(Scenario { ..quiet_but_for(flips), config }, 390)
   expect flight.recoveries[0].rejoined is not none and not flight.station.open_votes(0).is_empty()
-  expect flight.faults.is_damaged == [false, true, true, true]
+  expect flight.damaged() == [1, 2, 3]
 }
 
 // Each flight has a recovery that hears too little, goes back to an old checkpoint and is then
@@ -139,7 +143,7 @@ test "two damaged computers don't stop the rotation while two peers vouch for an
   config = Config { page_count: 4, checkpoint_every, restart_every: 250 }
   flight =
     flown(Scenario { ..quiet_but_for(flips), seed, config, command_every, drop_chance: 0.7 }, 3000)
-  expect flight.recoveries.size >= 8 and flight.faults.is_damaged == [false; 4]
+  expect flight.recoveries.size >= 8 and flight.damaged().is_empty()
 }
 
 test "a page with no good copy stops the rotation" {
@@ -224,8 +228,8 @@ test "a computer that has been repaired and has rejoined has no wrong vote stand
   for _ in 0..1200 {
     flight.run(1)
     for each in flight.craft.computers {
-      if each.is_recovering() or flight.has_bad_pages[each.id] { continue }
-      expect not flight.has_wrong_open_vote(each.id)
+      if each.is_recovering() or flight.faults.health[each.id] is :bad_pages { continue }
+      expect not has_wrong_open_vote(flight.station, flight.right_results, each.id)
     }
   }
 }
@@ -245,7 +249,7 @@ fn no_good_copy_of(page_numbers: [Size]) -> Scenario {
 
 test "the ground rescues a page with no good copy once, and the rotation goes on" {
   flight = flown(with_rescue(no_good_copy_of([0]), 30), 890)
-  expect flight.recoveries.size == 8 and flight.faults.is_damaged == [false; 4]
+  expect flight.recoveries.size == 8 and flight.damaged().is_empty()
   expect flight.recoveries[0].repaired == [Fetch { page: 0, source: :ground }]
   expect flight.recoveries[1].repaired == from_peers([0]) and flight.craft.pages_uploaded() == 1
   expect flight.wrong_results() == 0 and flight.wrong_checkpoints == 0
