@@ -36,12 +36,11 @@ pub fn Faults.note_right_pages(edit self, id: Id) {
   if @health[id] is :bad_pages { @health[id] = :repaired }
 }
 
-// Clears each repaired computer that has no wrong vote standing.
-pub fn Faults.clear_repaired(edit self, has_wrong_open_vote: fn(Id) -> Bool) {
-  for id in 0..crew.size {
-    if @health[id] is :repaired and not has_wrong_open_vote(id) { @health[id] = :healthy }
-  }
+pub fn Faults.note_right_votes(edit self, id: Id) {
+  if @health[id] is :repaired { @health[id] = :healthy }
 }
+
+pub fn Faults.excess_ticks(self) -> Int { @excess.sum(period => period.last - period.first + 1) }
 
 // Call this once for each tick, in order.
 pub fn Faults.observe(edit self, now: Size) {
@@ -90,6 +89,6 @@ test "a computer is damaged until its pages are right and no wrong vote of its o
   var faults = Faults.new()
   for id in 0..3 { faults.note_bad_pages(id) }
   for id in 1..4 { faults.note_right_pages(id) }
-  faults.clear_repaired(id => id == 1 or id == 3)
+  for id in [0, 2] { faults.note_right_votes(id) }
   expect faults.health == [:bad_pages, :repaired, :healthy, :healthy]
 }

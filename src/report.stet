@@ -20,9 +20,9 @@ pub fn csv_line(flight: Simulation) -> Text {
     "{flight.recoveries.count(recovery => recovery.rejoined is not none)}",
     "{flight.pages_repaired()}",
     "{flight.pages_rescued()}",
-    "{flight.excess_ticks()}",
+    "{flight.judge.faults.excess_ticks()}",
     "{flight.wrong_results()}",
-    "{flight.wrong_checkpoints}",
+    "{flight.judge.wrong_checkpoints}",
     if unfinished is some(recovery) { "{recovery.began}" } else { "" },
     "{flight.station.results.size}",
     "{flight.longest_wait}",
@@ -80,8 +80,8 @@ fn unfinished_work(machine: Computer) -> Text? {
 }
 
 fn excess_faults(flight: Simulation) -> Text {
-  if flight.faults.excess.is_empty() { return "  none\n" }
-  flight.faults.excess.map(period => period_line(period, flight.now)).join("")
+  if flight.judge.faults.excess.is_empty() { return "  none\n" }
+  flight.judge.faults.excess.map(period => period_line(period, flight.now)).join("")
 }
 
 fn period_line(period: Period, end: Int) -> Text {
@@ -93,7 +93,7 @@ fn period_line(period: Period, end: Int) -> Text {
 fn totals(flight: Simulation) -> Text {
   var counts: List<(Str, Int)> = [
     ("ticks", flight.now),
-    ("ticks with excess faults", flight.excess_ticks()),
+    ("ticks with excess faults", flight.judge.faults.excess_ticks()),
     ("bits flipped", flight.bits_flipped),
     ("pages repaired", flight.pages_repaired()),
   ]
@@ -110,7 +110,7 @@ fn totals(flight: Simulation) -> Text {
     ("results accepted", flight.station.results.size),
     ("longest wait for a result", flight.longest_wait),
     ("wrong results accepted", flight.wrong_results()),
-    ("wrong checkpoints restored", flight.wrong_checkpoints),
+    ("wrong checkpoints restored", flight.judge.wrong_checkpoints),
   ]
 
   var rows = List<List<Text>>()

@@ -1,20 +1,18 @@
-// Flies the satellite through a scenario, and judges it against a memory that's never damaged.
+// Flies the satellite through a scenario, and keeps a record of its recoveries.
 part simulation/guarantees
 
 import random
 import ./computer { Event }
 import ./crew { Id }
-import ./faults { Faults }
 import ./flips { Flip }
 import ./ground { Ground }
 import ./ideal
-import ./memory { Memory }
+import ./judge { Judge }
 import ./pages { Command }
 import ./repair { Fetch }
 import ./satellite { Satellite }
 import ./scenario { Scenario }
 import ./streams { Stream }
-import ./trust { Checkpoint }
 
 pub data Recovery {
   computer: Id,
@@ -33,13 +31,9 @@ pub type Simulation {
   pub readonly station: Ground,
   command_rng: random.Rng,
   flip_rng: random.Rng,
-  flawless: Memory,
-  right_results: List<u32> = [],
-  right_checkpoints: Set<Checkpoint>,
-  pub readonly faults: Faults = Faults.new(),
+  pub readonly judge: Judge,
   pub readonly recoveries: List<Recovery> = [],
   pub readonly bits_flipped: Int = 0,
-  pub readonly wrong_checkpoints: Int = 0,
   pub readonly longest_wait: Int = 0,  // in ticks, that a command has gone without a result
 }
   // Every computer executes the ground's commands, each once and in order.
@@ -64,16 +58,10 @@ pub type Simulation {
     page_count == @scenario.config.page_count and upload_every == @scenario.upload_every
   }
 
-  // The results that the flight is judged against are the right ones.
-  claim @flawless.history == @station.commands and @flawless.has_right_pages()
-  claim @flawless.pages.size == @craft.page_count()
-    and @right_results.size == @station.commands.size
-  claim every number, value in @right_results {
-    ideal.is_result(@craft.page_count(), @station.commands, number, value)
-  }
+  // The judge works from this flight's commands.
+  claim @judge.commands() == @station.commands and @judge.page_count() == @craft.page_count()
 
 pub fn Simulation.new(scenario: Scenario) -> Simulation {
-  flawless = Memory.new(scenario.config.page_count)
   Simulation {
     scenario,
     craft: Satellite.new(scenario.config, scenario.drop_chance, scenario.seed),
@@ -84,8 +72,7 @@ pub fn Simulation.new(scenario: Scenario) -> Simulation {
     },
     command_rng: Stream.commands.rng(scenario.seed),
     flip_rng: Stream.flips.rng(scenario.seed),
-    right_checkpoints: Set.of([Checkpoint { sequence: 0, root: flawless.tree.root() }]),
-    flawless,
+    judge: Judge.new(scenario.config),
   }
 }
 
@@ -93,7 +80,7 @@ pub fn Simulation.run(edit self, ticks: Size) {
   for _ in 0..ticks {
     if @now % @scenario.command_every == 0 { @issue_command() }
     @irradiate()
-    @observe_faults()
+    @judge.observe(@now, @station)
     if @station.results.size < @station.commands.size {
       @longest_wait = max(@longest_wait, @now - @station.results.size * @scenario.command_every)
     }
@@ -103,10 +90,6 @@ pub fn Simulation.run(edit self, ticks: Size) {
   }
 
   @record_unfinished_repair()
-}
-
-pub fn Simulation.excess_ticks(self) -> Int {
-  @faults.excess.sum(period => period.last - period.first + 1)
 }
 
 pub fn Simulation.pages_repaired(self) -> Int {
@@ -120,12 +103,7 @@ pub fn Simulation.pages_rescued(self) -> Int {
 pub fn Simulation.wrong_results(self) -> Int {
   claim (result == 0) == @station.has_right_results(@scenario.config.page_count)
 
-  var wrong = 0
-  for number, value in @station.results {
-    if value != @right_results[number] { wrong += 1 }
-  }
-
-  wrong
+  @judge.wrong_results(@station)
 }
 
 fn Simulation.issue_command(edit self) {
@@ -138,13 +116,7 @@ fn Simulation.issue_command(edit self) {
   spec earlier = @station.commands
   @station.issue(command)
   proof ideal.past_is_fixed(@craft.page_count(), earlier, @station.commands)
-  @right_results.push(@flawless.execute(command))
-  prove @flawless.history == earlier + [command]
-  prove @flawless.history == @station.commands
-  prove @station.commands[..@station.commands.size] == @flawless.history
-  if @flawless.executed % @scenario.config.checkpoint_every == 0 {
-    @right_checkpoints.add(Checkpoint { sequence: @flawless.executed, root: @flawless.tree.root() })
-  }
+  @judge.note_command(command)
 }
 
 fn Simulation.irradiate(edit self) {
@@ -157,51 +129,34 @@ fn Simulation.irradiate(edit self) {
 
   for flip in flips {
     @craft.flip(flip.computer, flip.page, flip.bit)
-    @faults.note_bad_pages(flip.computer)
+    @judge.note_flip(flip.computer)
     @bits_flipped += 1
   }
 }
 
-// A wrong vote stands until the ground hears of the restart, which may be after the pages have been
-// repaired. None is still on its way by then, since booting takes longer than any message.
-fn Simulation.observe_faults(edit self) {
-  @faults.clear_repaired(id => has_wrong_open_vote(@station, @right_results, id))
-  @faults.observe(@now)
-}
-
-fn has_wrong_open_vote(station: Ground, right_results: [u32], id: Id) -> Bool {
-  station.open_votes(id).any(((number, vote)) => vote != right_results[number])
-}
-
-// Recoveries never overlap, so an event that doesn't begin one belongs to the last.
 fn Simulation.record(edit self, id: Id, event: Event) {
-  if event is :restarted {
-    is_extra = @craft.computers[id].rotation.next() is :extra(_)
-    @recoveries.push(Recovery { computer: id, began: @now, is_extra })
-  }
-
-  edit recovery = @recoveries[@recoveries.size - 1]
   match event {
-    :restarted => {}
+    :restarted => {
+      is_extra = @craft.computers[id].rotation.next() is :extra(_)
+      @recoveries.push(Recovery { computer: id, began: @now, is_extra })
+    }
     :passed(checkpoint, repaired) => {
+      edit recovery = under_way(edit @recoveries)
       recovery.checkpoint = checkpoint.sequence
       recovery.repaired = repaired
-
-      // Two peers with the very same damage can vouch for a wrong checkpoint.
-      if @right_checkpoints.has(checkpoint) {
-        @faults.note_right_pages(id)
-      } else {
-        @faults.note_bad_pages(id)
-        @wrong_checkpoints += 1
-      }
+      @judge.note_pass(id, checkpoint)
     }
     :rejoined => {
+      edit recovery = under_way(edit @recoveries)
       sequence = recovery.checkpoint else panic("a computer rejoins only after its check")
       recovery.rejoined = @now
       recovery.replayed = @craft.computers[id].memory.executed - sequence
     }
   }
 }
+
+// Recoveries never overlap, so the one that's under way is the last.
+fn under_way(recoveries: [Recovery]) -> edit Recovery { recoveries[recoveries.size - 1] }
 
 // A check that hasn't passed yet may have repaired some pages all the same.
 fn Simulation.record_unfinished_repair(edit self) {

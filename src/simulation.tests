@@ -1,6 +1,7 @@
 import ./computer { Config, Interval }
 import ./faults { Period }
 import ./helpers { Loss, Radiation, drop_chance_of, flip_chance_of, from_peers }
+import ./memory { Memory }
 import ./network { Chance }
 import ./pages { Bit }
 import ./plan { Extra }
@@ -27,7 +28,7 @@ fn flown(scenario: Scenario, ticks: Size) -> Simulation {
 fn flip(tick: Size, id: Id, page: Size, bit: Bit) -> Flip { Flip { tick, computer: id, page, bit } }
 
 fn Simulation.damaged(self) -> List<Int> {
-  [0, 1, 2, 3].filter(id => @faults.health[id] is not :healthy)
+  [0, 1, 2, 3].filter(id => @judge.faults.health[id] is not :healthy)
 }
 
 test "results keep coming while one computer recovers and another is damaged" {
@@ -35,7 +36,7 @@ test "results keep coming while one computer recovers and another is damaged" {
   expect flight.recoveries.map(each => each.began) == [100, 200, 300, 400]
   expect flight.recoveries.map(each => each.repaired) == [[], [], [], from_peers([2])]
   expect flight.recoveries.all(each => each.rejoined is not none and each.replayed > 0)
-  expect flight.faults.excess.is_empty() and flight.wrong_results() == 0
+  expect flight.judge.faults.excess.is_empty() and flight.wrong_results() == 0
 
   // A heartbeat to ask for the command and one to vote, and three messages of up to 5 ticks each.
   expect flight.longest_wait <= 2 * 4 + 3 * 5
@@ -43,7 +44,7 @@ test "results keep coming while one computer recovers and another is damaged" {
 
 test "excess faults last from the second flip until the first repair" {
   flight = flown(quiet_but_for([flip(5, 0, 1, 0), flip(40, 2, 3, 9)]), 390)
-  expect flight.faults.excess is [Period { first: 40, last, computers }]
+  expect flight.judge.faults.excess is [Period { first: 40, last, computers }]
     and computers == [0, 2]
     and flight.recoveries[0].began < last
     and flight.recoveries[0].rejoined == last + 1
@@ -52,9 +53,9 @@ test "excess faults last from the second flip until the first repair" {
 
 test "the same damage in several computers can win, and is counted" {
   flight = flown(quiet_but_for([flip(0, 1, 0, 0), flip(0, 2, 0, 0), flip(0, 3, 0, 0)]), 190)
-  expect flight.wrong_checkpoints == 1 and flight.wrong_results() > 0
+  expect flight.judge.wrong_checkpoints == 1 and flight.wrong_results() > 0
   expect flight.damaged() == [0, 1, 2, 3]
-  expect flight.faults.excess == [Period { first: 0, last: 189, computers: [1, 2, 3, 0] }]
+  expect flight.judge.faults.excess == [Period { first: 0, last: 189, computers: [1, 2, 3, 0] }]
 }
 
 // Every page's first counter is off by one in B, C and D, which outvote A from the start.
@@ -65,7 +66,7 @@ test "every wrong checkpoint and every wrong result is counted" {
   }
 
   flight = flown(quiet_but_for(flips), 590)
-  expect flight.recoveries.size == 5 and flight.wrong_checkpoints == 5
+  expect flight.recoveries.size == 5 and flight.judge.wrong_checkpoints == 5
 
   settled = flight.station.commands[..flight.station.results.size]
   on_damaged_counters = settled.count(command => command.slot == 0)
@@ -93,7 +94,7 @@ test "a wrong vote from before a finished recovery can't be seconded" {
   flight = flown(same_damage_twice(seed, drop_chance, command_every, tick, second), tick + 200)
   expect flight.recoveries[0].rejoined == tick - 1
     and flight.recoveries[0].repaired == from_peers([0])
-  expect flight.wrong_results() == 0 and flight.faults.excess.is_empty()
+  expect flight.wrong_results() == 0 and flight.judge.faults.excess.is_empty()
 }
 
 // Here A is still replaying when B is hit.
@@ -116,11 +117,13 @@ test "a repaired computer counts as damaged while its wrong vote can still win" 
   for now in tick..tick + 500 {
     wrong_before = flight.wrong_results()
     flight.run(1)
-    if flight.wrong_results() > wrong_before { expect flight.faults.excess.last()?.last == now }
+    if flight.wrong_results() > wrong_before {
+      expect flight.judge.faults.excess.last()?.last == now
+    }
   }
 
   expect flight.wrong_results() > 0
-  expect flight.faults.excess[0].first == tick and not flight.damaged().has(0)
+  expect flight.judge.faults.excess[0].first == tick and not flight.damaged().has(0)
 }
 
 // The other three disagree, so A's right votes stay open.
@@ -199,10 +202,10 @@ test "whatever the damage, no tick of excess faults is left out" (
     model.catch_up(flight.station.commands)
   }
 
-  periods = flight.faults.excess
+  periods = flight.judge.faults.excess
   expect excess_ticks.all(tick => periods.any(period => period.first <= tick <= period.last))
   if periods.is_empty() {
-    expect flight.wrong_results() == 0 and flight.wrong_checkpoints == 0
+    expect flight.wrong_results() == 0 and flight.judge.wrong_checkpoints == 0
   }
 }
 
@@ -228,8 +231,8 @@ test "a computer that has been repaired and has rejoined has no wrong vote stand
   for _ in 0..1200 {
     flight.run(1)
     for each in flight.craft.computers {
-      if each.is_recovering() or flight.faults.health[each.id] is :bad_pages { continue }
-      expect not has_wrong_open_vote(flight.station, flight.right_results, each.id)
+      if each.is_recovering() or flight.judge.faults.health[each.id] is :bad_pages { continue }
+      expect not flight.judge.has_wrong_open_vote(flight.station, each.id)
     }
   }
 }
@@ -252,7 +255,7 @@ test "the ground rescues a page with no good copy once, and the rotation goes on
   expect flight.recoveries.size == 8 and flight.damaged().is_empty()
   expect flight.recoveries[0].repaired == [Fetch { page: 0, source: :ground }]
   expect flight.recoveries[1].repaired == from_peers([0]) and flight.craft.pages_uploaded() == 1
-  expect flight.wrong_results() == 0 and flight.wrong_checkpoints == 0
+  expect flight.wrong_results() == 0 and flight.judge.wrong_checkpoints == 0
 }
 
 // No command is issued after the first, and B's second flip undoes its damage to page 3.
@@ -350,7 +353,8 @@ test "an extra restart repairs its computer early, and leaves the turns where th
   expect flight.order() == "A D+ B C D A"
   expect flight.recoveries.map(each => each.began) == [100, 150, 200, 300, 400, 500]
   expect flight.recoveries[1].repaired == from_peers([2])
-  expect flight.excess_ticks() == 0 and flown(scenario, 590).excess_ticks() > 0
+  expect flight.judge.faults.excess_ticks() == 0
+    and flown(scenario, 590).judge.faults.excess_ticks() > 0
 }
 
 test "a restart that falls due during a recovery begins as soon as that's heard to be over" {
@@ -416,5 +420,5 @@ test "with one faulty computer and lost messages, every restart happens once, al
   }
 
   expect flight.recoveries.all(each => each.computer == victim or each.repaired.is_empty())
-  expect flight.wrong_results() == 0 and flight.wrong_checkpoints == 0
+  expect flight.wrong_results() == 0 and flight.judge.wrong_checkpoints == 0
 }
