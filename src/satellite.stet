@@ -55,6 +55,19 @@ pub type Satellite {
       and start.tick >= @plan.tick_of(start.restart)
   }
 
+  // The proofs about a flight carry these two facts from one method to the next. The methods that
+  // are left out keep less, such as only the facts about the ground that they talk to, and have
+  // claims of their own.
+  claim every method except [tick, deliver_downlinks] {
+    every restarts: [Int; crew.size] {
+      if (old self).is_known_to(restarts) { @is_known_to(restarts) }
+    }
+  }
+
+  claim every method except [tick, deliver_downlinks, flip, deliver] {
+    every commands: List<Command> { @keeps(old self, commands) }
+  }
+
 spec fn is_truthful(letter: Letter, computers: [Computer]) -> Bool {
   if letter.message is :status(status) {
     letter.from < computers.size and status.recoveries <= computers[letter.from].recoveries()
@@ -153,10 +166,6 @@ pub fn Satellite.flip(edit self, id: Id, page_number: Size, bit: Bit) {
     if (old self).follows(commands) { @follows(commands) }
   }
 
-  claim every restarts: [Int; crew.size] {
-    if (old self).is_known_to(restarts) { @is_known_to(restarts) }
-  }
-
   claim @hit == old @hit + [id]
   claim every commands: List<Command> {
     if (old self).withstands(id, commands) { @withstands(id, commands) }
@@ -191,10 +200,7 @@ pub fn Satellite.tick(edit self, now: Size, edit station: Ground) -> List<(Id, E
   var events = List<(Id, Event)>()
   for id in 0..crew.size {
     if @step_computer(now, id) is some(event) { events.push((id, event)) }
-    if now % heartbeat_ticks == 0 {
-      @send_heartbeat(now, id)
-      @note_questions(now, id)
-    }
+    if now % heartbeat_ticks == 0 { @send_heartbeat(now, id) }
   }
 
   events
@@ -240,33 +246,18 @@ fn Satellite.send_upload(edit self, now: Size, edit station: Ground) {
 }
 
 fn Satellite.deliver_uplinks(edit self, now: Size) {
-  claim every commands: List<Command> { @keeps(old self, commands) }
-  claim every restarts: [Int; crew.size] {
-    if (old self).is_known_to(restarts) { @is_known_to(restarts) }
-  }
-
   for packet in @uplink.arrivals(now) {
     @computers[packet.message.to].receive_uplink(packet.message)
   }
 }
 
 fn Satellite.deliver_uploads(edit self, now: Size) {
-  claim every commands: List<Command> { @keeps(old self, commands) }
-  claim every restarts: [Int; crew.size] {
-    if (old self).is_known_to(restarts) { @is_known_to(restarts) }
-  }
-
   for packet in @uploads.arrivals(now) {
     @computers[packet.message.to].receive_upload(packet.message)
   }
 }
 
 fn Satellite.deliver_letters(edit self, now: Size) {
-  claim every commands: List<Command> { @keeps(old self, commands) }
-  claim every restarts: [Int; crew.size] {
-    if (old self).is_known_to(restarts) { @is_known_to(restarts) }
-  }
-
   arrived = @bus.arrivals(now)
   for packet in arrived {
     invariant every each in arrived { is_truthful(each.message, @computers) }
@@ -294,11 +285,6 @@ proof fn Satellite.is_really_next(self, id: Id) {
 }
 
 fn Satellite.step_computer(edit self, now: Size, id: Id) -> Event? {
-  claim every commands: List<Command> { @keeps(old self, commands) }
-  claim every restarts: [Int; crew.size] {
-    if (old self).is_known_to(restarts) { @is_known_to(restarts) }
-  }
-
   proof @is_really_next(id)
   event = @computers[id].step(now)
   if event is some(:restarted) {
@@ -334,18 +320,6 @@ fn Satellite.deliver(edit self, now: Size, letter: Letter) {
 }
 
 fn Satellite.send_heartbeat(edit self, now: Size, id: Id) {
-  claim every restarts: [Int; crew.size] {
-    if (old self).is_known_to(restarts) { @is_known_to(restarts) }
-  }
-
-  claim every commands: List<Command> {
-    every faulty in 0..4 {
-      if @follows(commands) and (old self).withstands(faulty, commands) {
-        @withstands(faulty, commands)
-      }
-    }
-  }
-
   // What's right for the commands that it has executed is right for all of the ground's.
   prove every commands: List<Command> {
     if @follows(commands) {
@@ -358,13 +332,5 @@ fn Satellite.send_heartbeat(edit self, now: Size, id: Id) {
 
   if @computers[id].downlink(now) is some(message) { @downlink.send(now, message) }
   for letter in take @computers[id].letters(now / heartbeat_ticks) { @bus.send(now, letter) }
-}
-
-fn Satellite.note_questions(edit self, now: Size, id: Id) {
-  claim every commands: List<Command> { @keeps(old self, commands) }
-  claim every restarts: [Int; crew.size] {
-    if (old self).is_known_to(restarts) { @is_known_to(restarts) }
-  }
-
   @computers[id].note_questions(now)
 }
