@@ -21,7 +21,7 @@ spec fn Faults.reports(self, tick: Int) -> Bool {
 }
 
 spec fn Faults.are_two_damaged(self) -> Bool {
-  any one in 0..4 {
+  any one in 0..crew.size {
     any other in 0..one {
       @health[one] is not :healthy and @health[other] is not :healthy
     }
@@ -53,7 +53,7 @@ pub fn Faults.observe(edit self, now: Size) {
   claim if @are_two_damaged() {
     @excess.last() is some(period)
       and period.last == now
-      and every id in 0..4 { @health[id] is :healthy or period.computers.has(id) }
+      and every id in 0..crew.size { @health[id] is :healthy or period.computers.has(id) }
   }
 
   if @health.count(each => each is not :healthy) <= crew.max_faulty { return }

@@ -101,7 +101,7 @@ pub spec fn has_voted(heard: [Downlink], id: Int, number: Int, value: u32) -> Bo
 }
 
 pub spec fn is_seconded(heard: [Downlink], number: Int, value: u32) -> Bool {
-  any one in 0..4 {
+  any one in 0..crew.size {
     any other in 0..one {
       has_voted(heard, one, number, value) and has_voted(heard, other, number, value)
     }
@@ -159,13 +159,13 @@ pub fn Ground.open_votes(self, id: Id) -> List<(Int, u32)> {
 fn winner(ballot: Ballot) -> u32? {
   // No computer gets a result accepted by itself, and two that agree always settle the command.
   claim if result is some(value) {
-    every faulty in 0..4 {
-      any other in 0..4 { other != faulty and ballot[other] == value }
+    every faulty in 0..crew.size {
+      any other in 0..crew.size { other != faulty and ballot[other] == value }
     }
   }
 
   claim if result is none {
-    every one in 0..4 {
+    every one in 0..crew.size {
       every other in 0..one { ballot[one] is none or ballot[one] != ballot[other] }
     }
   }
@@ -183,7 +183,7 @@ pub spec fn Ground.vote_of(self, id: Id, number: Int) -> u32? { (try @ballots.ge
 // computer that got the same damage later could second it. The replay casts it again.
 fn Ground.note_restart(edit self, id: Id, restarts: Int) {
   claim identical(self, Ground { ..old self, restarts: @restarts, ballots: @ballots })
-  claim every each in 0..4 {
+  claim every each in 0..crew.size {
     @restarts[each] == (if each == id { restarts } else { (old @restarts)[each] })
       and every number: Int {
         @vote_of(each, number) == if each == id { none } else { (old self).vote_of(each, number) }
@@ -207,7 +207,7 @@ pub fn Ground.receive(edit self, message: Downlink) -> Uplink {
   claim @heard == old @heard + [message] and @commands == old @commands
   claim @upload_ticks() == (old self).upload_ticks()
 
-  claim every id in 0..4 {
+  claim every id in 0..crew.size {
     @restarts[id]
       == if id == message.from {
         max(old @restarts[id], message.restarts)
@@ -219,7 +219,7 @@ pub fn Ground.receive(edit self, message: Downlink) -> Uplink {
   // Only its own computer's restart withdraws a vote on an open command, and the next result is
   // held up only for want of a second.
   claim every number in @results.size..@commands.size {
-    every id in 0..4 {
+    every id in 0..crew.size {
       @vote_of(id, number)
         == if id == message.from
             and message.restarts == @restarts[id]
@@ -233,7 +233,7 @@ pub fn Ground.receive(edit self, message: Downlink) -> Uplink {
     }
   }
 
-  claim every one in 0..4 {
+  claim every one in 0..crew.size {
     every other in 0..one {
       @vote_of(one, @results.size) is none
         or @vote_of(one, @results.size) != @vote_of(other, @results.size)
@@ -253,7 +253,7 @@ pub fn Ground.receive(edit self, message: Downlink) -> Uplink {
   spec standing = self
   for offset, vote in votes {
     invariant every each in @results.size..@commands.size {
-      every id in 0..4 {
+      every id in 0..crew.size {
         @vote_of(id, each)
           == if id == message.from and 0 <= each - message.first_vote < offset {
             message.vote_on(each)

@@ -107,8 +107,9 @@ fn Progress.pass(edit self, restart: Restart) {
 
 // Passes restarts until it comes to one that these counts don't show to have finished.
 pub fn Progress.catch_up(edit self, plan: Plan, finished: [Int; crew.size]) {
-  proved require @is_in(plan) and every id in 0..4 { @restarts[id] <= finished[id] }
-  claim @is_in(plan) and every id in 0..4 { (old @restarts)[id] <= @restarts[id] <= finished[id] }
+  proved require @is_in(plan) and every id in 0..crew.size { @restarts[id] <= finished[id] }
+  claim @is_in(plan)
+    and every id in 0..crew.size { (old @restarts)[id] <= @restarts[id] <= finished[id] }
   claim finished[plan.computer_at(@place())] == @restarts[plan.computer_at(@place())]
 
   // It stays put unless the next restart has finished.
@@ -117,7 +118,7 @@ pub fn Progress.catch_up(edit self, plan: Plan, finished: [Int; crew.size]) {
 
   loop {
     invariant @is_in(plan)
-      and every id in 0..4 { (old @restarts)[id] <= @restarts[id] <= finished[id] }
+      and every id in 0..crew.size { (old @restarts)[id] <= @restarts[id] <= finished[id] }
     invariant if finished[waited_for] == (old @restarts)[waited_for] { self == old self }
 
     restart = plan.next(self)
@@ -132,7 +133,7 @@ pub spec fn Progress.place(self) -> Int { @turns + @extras }
 // Whether it's what passing the plan's first restarts, each once and in order, would give.
 pub spec fn Progress.is_in(self, plan: Plan) -> Bool {
   @extras == plan.extras_before(@place())
-    and every id in 0..4 { @restarts[id] == plan.restarts_before(@place(), id) }
+    and every id in 0..crew.size { @restarts[id] == plan.restarts_before(@place(), id) }
 }
 
 pub spec fn Plan.extras_before(self, place: Int) -> Int {
@@ -147,7 +148,8 @@ pub spec fn Plan.extras_before(self, place: Int) -> Int {
 spec fn Plan.extra_after(self, turns: Int, extras: Int) -> Extra? {
   extra = try @extras.get(extras)
   next_turn = (turns + 1) * @restart_every
-  is_first = extra.tick < next_turn or (extra.tick == next_turn and extra.computer != turns % 4)
+  is_first =
+    extra.tick < next_turn or (extra.tick == next_turn and extra.computer != turns % crew.size)
   if is_first { extra } else { none }
 }
 
@@ -157,7 +159,7 @@ pub spec fn Plan.extra_at(self, place: Int) -> Extra? {
 }
 
 pub spec fn Plan.computer_at(self, place: Int) -> Int {
-  @extra_at(place)?.computer else ((place - @extras_before(place)) % 4)
+  @extra_at(place)?.computer else ((place - @extras_before(place)) % crew.size)
 }
 
 pub spec fn Plan.restarts_before(self, place: Int, id: Int) -> Int {

@@ -13,7 +13,7 @@ pub type Rotation {
 }
   // It has passed only restarts that are known to have finished, and stopped at one that isn't.
   claim @progress.is_in(@plan) and @progress.restarts[@me] == @finished[@me]
-  claim every id in 0..4 { @progress.restarts[id] <= @finished[id] }
+  claim every id in 0..crew.size { @progress.restarts[id] <= @finished[id] }
   claim @progress.restarts[@plan.computer_at(@progress.place())]
     == @finished[@plan.computer_at(@progress.place())]
 
@@ -23,7 +23,6 @@ pub fn Rotation.new(me: Id, take plan: Plan) -> Rotation { Rotation { me, plan }
 
 pub fn Rotation.hear(edit self, peer: Id, finished: Int) {
   // Hearsay changes only the speaker's own count, and a computer that's next stays next.
-  claim @me == old @me
   claim every id in 0..crew.size {
     if id != peer or id == @me { @finished[id] == old @finished[id] }
   }

@@ -86,7 +86,7 @@ pub spec fn Satellite.follows(self, commands: [Command]) -> Bool {
 // Whether the ground, which has heard of these restarts, knows of all that it's taken to.
 pub spec fn Satellite.is_known_to(self, restarts: [Int; crew.size]) -> Bool {
   (every each in @computers { each.acknowledged() <= restarts[each.id] })
-    and (every id in 0..4 { restarts[id] >= 0 })
+    and (every id in 0..crew.size { restarts[id] >= 0 })
     and every packet in @uplink.in_flight { packet.message.restarts <= restarts[packet.message.to] }
 }
 
@@ -112,7 +112,7 @@ pub fn Satellite.new(config: Config, drop_chance: Chance, seed: u64) -> Satellit
   claim result.follows([]) and result.page_count() == config.page_count
   claim result.plan.is_made_of(config.restart_every, config.extra_restarts)
   claim result.is_known_to([0; crew.size]) and result.pages_uploaded() == 0
-  claim every faulty in 0..4 {
+  claim every faulty in 0..crew.size {
     result.is_only_hit_in(faulty) and result.withstands(faulty, [])
   }
 
@@ -183,7 +183,7 @@ pub fn Satellite.tick(edit self, now: Size, edit station: Ground) -> List<(Id, E
   claim @hit == old @hit
   claim station.rescue_terms() == (old station).rescue_terms()
   claim is_released(@pages_uploaded() - (old self).pages_uploaded(), old station, station, now)
-  claim every faulty in 0..4 {
+  claim every faulty in 0..crew.size {
     if (old self).withstands(faulty, station.commands)
         and (old station).has_heard_right_but_for(faulty, @page_count()) {
       @withstands(faulty, station.commands)
@@ -216,7 +216,7 @@ spec fn is_released(count: Int, before: Ground, after: Ground, now: Size) -> Boo
 spec fn Satellite.keeps(self, before: Satellite, commands: [Command]) -> Bool {
   @hit == before.hit
     and if before.follows(commands) {
-      @follows(commands) and every faulty in 0..4 {
+      @follows(commands) and every faulty in 0..crew.size {
         if before.withstands(faulty, commands) { @withstands(faulty, commands) }
       }
     }
@@ -227,7 +227,7 @@ fn Satellite.deliver_downlinks(edit self, now: Size, edit station: Ground) {
   claim station.rescue_terms() == (old station).rescue_terms()
   claim station.upload_ticks() == (old station).upload_ticks()
   claim if (old self).is_known_to(old station.restarts) { @is_known_to(station.restarts) }
-  claim every faulty in 0..4 {
+  claim every faulty in 0..crew.size {
     if (old self).withstands(faulty, station.commands)
         and (old station).has_heard_right_but_for(faulty, @page_count()) {
       station.has_heard_right_but_for(faulty, @page_count())
@@ -308,7 +308,7 @@ fn Satellite.step_computer(edit self, now: Size, id: Id) -> Event? {
 fn Satellite.deliver(edit self, now: Size, letter: Letter) {
   proved require is_truthful(letter, @computers)
   claim every commands: List<Command> {
-    every faulty in 0..4 {
+    every faulty in 0..crew.size {
       if (old self).withstands(faulty, commands)
           and (letter.from == faulty or letter.is_right(@page_count(), commands)) {
         @withstands(faulty, commands)

@@ -45,7 +45,7 @@ pub type Simulation {
   claim @craft.is_known_to(@station.restarts)
 
   // However many bits flip in one computer, the other three stay sound and outvote it.
-  claim every faulty in 0..4 {
+  claim every faulty in 0..crew.size {
     if @craft.is_only_hit_in(faulty) {
       @craft.withstands(faulty, @station.commands)
         and @station.has_heard_right_but_for(faulty, @craft.page_count())

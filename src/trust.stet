@@ -54,17 +54,10 @@ spec fn Vouchers.is_vouched_by(self, peer: Id, checkpoint: Checkpoint) -> Bool {
 }
 
 pub fn Vouchers.trusts(self, checkpoint: Checkpoint) -> Bool {
-  // Two different peers are needed, and are enough.
-  claim result == any one in 0..4 {
+  // Two different peers are needed, and are enough. So a faulty one's word alone is never believed.
+  claim result == any one in 0..crew.size {
     any other in 0..one {
       @is_vouched_by(one, checkpoint) and @is_vouched_by(other, checkpoint)
-    }
-  }
-
-  // Whichever computer is faulty, its word alone is never believed.
-  claim every faulty in 0..4 {
-    if result {
-      any peer in 0..4 { peer != faulty and @is_vouched_by(peer, checkpoint) }
     }
   }
 

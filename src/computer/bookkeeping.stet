@@ -16,7 +16,7 @@ spec fn Computer.is_accounted_after_letter(self, before: Computer, letter: Lette
   @restarts_begun() == before.restarts_begun()
     and @recoveries() == before.recoveries()
     and @acknowledged() == before.acknowledged()
-    and every peer in 0..4 {
+    and every peer in 0..crew.size {
       @rotation.finished[peer] == before.rotation.finished[peer]
         or (peer == letter.from
           and letter.message is :status(status)

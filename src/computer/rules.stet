@@ -73,7 +73,7 @@ spec fn Computer.rejoins_only_after_replay(self, before: Computer) -> Bool {
 // One faulty peer can't lead it astray.
 spec fn Computer.stays_safe(self, before: Computer) -> Bool {
   every commands: List<Command> {
-    every faulty in 0..4 {
+    every faulty in 0..crew.size {
       if before.commands().is_prefix_of(commands) and before.is_safe_from(faulty, commands) {
         @is_safe_from(faulty, commands)
       }
@@ -84,7 +84,7 @@ spec fn Computer.stays_safe(self, before: Computer) -> Bool {
 // Nor can anything that such a peer sends.
 spec fn Computer.stays_safe_despite(self, before: Computer, letter: Letter) -> Bool {
   every commands: List<Command> {
-    every faulty in 0..4 {
+    every faulty in 0..crew.size {
       if before.is_safe_from(faulty, commands)
           and (letter.from == faulty or letter.is_right(@page_count(), commands)) {
         @is_safe_from(faulty, commands)
@@ -95,7 +95,7 @@ spec fn Computer.stays_safe_despite(self, before: Computer, letter: Letter) -> B
 
 // A status is filed under its sender, unless it's from before that peer's last recovery.
 spec fn Computer.files_vouchers_under_sender(self, before: Computer, letter: Letter) -> Bool {
-  every peer in 0..4 {
+  every peer in 0..crew.size {
     @vouchers.by_peer[peer]
       == if letter.message is :status(status)
           and peer == letter.from

@@ -55,7 +55,7 @@ pub proof fn turns_go_round(flight: Simulation, place: Int) {
   spec start = flight.craft.starts[place]
   spec earlier_turns = flight.craft.starts[..place].count(each => each.restart is :turn(_))
   claim if start.restart is :turn(_) {
-    start.computer == earlier_turns % 4
+    start.computer == earlier_turns % crew.size
       and start.tick >= (earlier_turns + 1) * flight.scenario.config.restart_every
   }
 
