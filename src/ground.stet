@@ -179,30 +179,6 @@ fn winner(ballot: Ballot) -> u32? {
 
 pub spec fn Ground.vote_of(self, id: Id, number: Int) -> u32? { (try @ballots.get(number))[id] }
 
-// A vote from before a restart may have come from damaged pages. If it were left standing, a
-// computer that got the same damage later could second it. The replay casts it again.
-fn Ground.note_restart(edit self, id: Id, restarts: Int) {
-  claim identical(self, Ground { ..old self, restarts: @restarts, ballots: @ballots })
-  claim every each in 0..crew.size {
-    @restarts[each] == (if each == id { restarts } else { (old @restarts)[each] })
-      and every number: Int {
-        @vote_of(each, number) == if each == id { none } else { (old self).vote_of(each, number) }
-      }
-  }
-
-  @restarts[id] = restarts
-  for _, edit ballot in @ballots { ballot[id] = none }
-}
-
-// Takes in all of a message but its restarts and its votes.
-fn Ground.hear(edit self, message: Downlink) {
-  claim identical(self, Ground { ..old self, heard: @heard, rescuer: @rescuer })
-  claim @heard == old @heard + [message] and @upload_ticks() == (old self).upload_ticks()
-
-  @heard = proof_only(@heard + [message])
-  if edit @rescuer is some(rescuer) { rescuer.hear(message.from, message.request) }
-}
-
 pub fn Ground.receive(edit self, message: Downlink) -> Uplink {
   claim @heard == old @heard + [message] and @commands == old @commands
   claim @upload_ticks() == (old self).upload_ticks()
@@ -216,8 +192,7 @@ pub fn Ground.receive(edit self, message: Downlink) -> Uplink {
       }
   }
 
-  // Only its own computer's restart withdraws a vote on an open command, and the next result is
-  // held up only for want of a second.
+  // Only its own computer's restart withdraws a vote on an open command.
   claim every number in @results.size..@commands.size {
     every id in 0..crew.size {
       @vote_of(id, number)
@@ -233,50 +208,106 @@ pub fn Ground.receive(edit self, message: Downlink) -> Uplink {
     }
   }
 
-  claim every one in 0..crew.size {
-    every other in 0..one {
-      @vote_of(one, @results.size) is none
-        or @vote_of(one, @results.size) != @vote_of(other, @results.size)
-    }
-  }
+  // The next result is held up only for want of a second.
+  claim @is_next_result_undecided()
 
   // The reply tells the truth.
   claim result.to == message.from and result.restarts == message.restarts
   claim result.quotes(@commands)
   claim result.issued == @commands.size and result.settled == @results.size
 
-  @hear(message)
+  @heard = proof_only(@heard + [message])
+  @pass_on_request(message)
   if message.restarts > @restarts[message.from] { @note_restart(message.from, message.restarts) }
 
-  // A message from before its sender's restart may have been overtaken.
-  votes = if message.restarts == @restarts[message.from] { message.votes[..] } else { [] }
-  spec standing = self
-  for offset, vote in votes {
-    invariant every each in @results.size..@commands.size {
-      every id in 0..crew.size {
-        @vote_of(id, each)
-          == if id == message.from and 0 <= each - message.first_vote < offset {
-            message.vote_on(each)
-          } else {
-            standing.vote_of(id, each)
-          }
+  // A message from before its sender's restart may have been overtaken, and its votes don't count.
+  if message.restarts == @restarts[message.from] { @file_votes(message) }
+  @settle_results()
+  @reply_to(message)
+}
+
+// Tells the rescuer which pages the sender now wants, if rescue is on.
+fn Ground.pass_on_request(edit self, message: Downlink) {
+  proved require @heard.last() == message
+  claim identical(self, Ground { ..old self, rescuer: @rescuer })
+  claim @upload_ticks() == (old self).upload_ticks()
+
+  if edit @rescuer is some(rescuer) { rescuer.hear(message.from, message.request) }
+}
+
+// A vote from before a restart may have come from damaged pages. If it were left standing, a
+// computer that got the same damage later could second it. The replay casts it again.
+fn Ground.note_restart(edit self, id: Id, restarts: Int) {
+  claim identical(self, Ground { ..old self, restarts: @restarts, ballots: @ballots })
+  claim every each in 0..crew.size {
+    @restarts[each] == (if each == id { restarts } else { (old @restarts)[each] })
+      and every number: Int {
+        @vote_of(each, number) == if each == id { none } else { (old self).vote_of(each, number) }
       }
-    }
+  }
+
+  @restarts[id] = restarts
+  for _, edit ballot in @ballots { ballot[id] = none }
+}
+
+// Files the sender's votes on the open commands, in place of its earlier ones.
+fn Ground.file_votes(edit self, message: Downlink) {
+  proved require @heard.last() == message and message.restarts == @restarts[message.from]
+  claim identical(self, Ground { ..old self, ballots: @ballots })
+  claim @has_filed(old self, message, message.votes.size)
+
+  for offset, vote in message.votes {
+    invariant @has_filed(old self, message, offset)
 
     number = message.first_vote.checked_add(offset) else break
     if @results.size <= number < @commands.size {
       @ballots.get_or_insert(number, [none; crew.size])[message.from] = vote
     }
   }
+}
 
-  spec filed = @ballots
+// Whether the open votes are as they were `before`, but for the first `count` of this message's.
+spec fn Ground.has_filed(self, before: Ground, message: Downlink, count: Int) -> Bool {
+  every number in @results.size..@commands.size {
+    every id in 0..crew.size {
+      @vote_of(id, number)
+        == if id == message.from and 0 <= number - message.first_vote < count {
+          message.vote_on(number)
+        } else {
+          before.vote_of(id, number)
+        }
+    }
+  }
+}
+
+// Accepts results in order, until it comes to a command on which no two votes agree.
+fn Ground.settle_results(edit self) {
+  claim identical(self, Ground { ..old self, results: @results, ballots: @ballots })
+  claim @is_next_result_undecided()
+  claim every number in @results.size..@commands.size {
+    @ballots.get(number) == (old @ballots).get(number)
+  }
+
   while @ballots.get(@results.size) is some(ballot) and winner(ballot) is some(value) {
-    invariant every each in @results.size..@commands.size { @ballots.get(each) == filed.get(each) }
+    invariant every number in @results.size..@commands.size {
+      @ballots.get(number) == (old @ballots).get(number)
+    }
 
     _ = @ballots.swap_remove(@results.size)
     @results.push(value)
   }
+}
 
+spec fn Ground.is_next_result_undecided(self) -> Bool {
+  every one in 0..crew.size {
+    every other in 0..one {
+      @vote_of(one, @results.size) is none
+        or @vote_of(one, @results.size) != @vote_of(other, @results.size)
+    }
+  }
+}
+
+fn Ground.reply_to(self, message: Downlink) -> Uplink {
   missing = if 0 <= message.next_command <= @commands.size {
     @commands[message.next_command..]
   } else {
