@@ -32,7 +32,9 @@ pub fn csv_line(flight: Simulation) -> Text {
   "{cells.join(",")}\n"
 }
 
-fn restarts(flight: Simulation) -> Text {
+fn restarts(flight: Simulation) -> Text { restarts_begun(flight) + extras_never_begun(flight) }
+
+fn restarts_begun(flight: Simulation) -> Text {
   last = flight.recoveries.last() else return "  none\n"
   var rows: List<List<Text>> = [
     ["computer", "began", "rejoined", "checkpoint", "replayed", "repaired pages"],
@@ -43,12 +45,12 @@ fn restarts(flight: Simulation) -> Text {
     section.add("  {crew.name(last.computer)} is still {work}, and later restarts wait for it.\n")
   }
 
-  waiting = flight.craft.extras_not_begun().map(extra => "{extra}")
-  if not waiting.is_empty() {
-    section.add("  Extra restarts that never began: {waiting.join(", ")}\n")
-  }
-
   section
+}
+
+fn extras_never_begun(flight: Simulation) -> Text {
+  waiting = flight.craft.extras_not_begun().map(extra => "{extra}")
+  if waiting.is_empty() { "" } else { "  Extra restarts that never began: {waiting.join(", ")}\n" }
 }
 
 fn row(recovery: Recovery) -> List<Text> {

@@ -148,10 +148,16 @@ pub fn Satellite.extras_not_begun(self) -> [Extra] {
     @plan.places_extras(@starts.size, extra)
   }
 
+  // The satellite's own plan is only for proofs, but every computer has the very same one.
   plan = @computers[0].rotation.plan
+
+  // No computer's progress will do. It passes a restart only on hearing that it has finished, so it
+  // leaves out one that's under way, and may lag further. Their own counts of restarts are exact.
   var begun = [0; crew.size], progress = Progress {}
   for id in 0..crew.size { begun[id] = @computers[id].restarts() }
   progress.catch_up(plan, begun)
+
+  // Those counts fit only one place in the plan, which is that of the next restart to begin.
   proof if progress.place() < @starts.size {
     plan.counts_grow(progress.place(), @starts.size, plan.computer_at(progress.place()))
   } else if progress.place() > @starts.size {
