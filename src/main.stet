@@ -65,7 +65,7 @@ fn Options.fly(self, seed: u64) -> Simulation {
 // Each flight is dropped, and its line written, before the next begins.
 fn print_flights(options: Options) {
   runs = options.runs else return io.write_stdout(report.text(options.fly(options.seed)))
-  io.write_stdout(report.csv_header)
+  io.write_stdout(report.csv_header())
   for offset in 0..runs {
     io.write_stdout(report.csv_line(options.fly(options.seed + offset)))
   }

@@ -10,26 +10,45 @@ pub fn text(flight: Simulation) -> Text {
   "Restarts\n{restarts(flight)}\nExcess faults\n{excess_faults(flight)}\nTotals\n{totals(flight)}"
 }
 
-pub const csv_header = "seed,recoveries,pages repaired,pages rescued,excess ticks,wrong results,"
-  + "wrong checkpoints,recovering since,results accepted,longest wait,extras not begun\n"
+// The columns of --runs, in order. Each one's heading is its name, with spaces for underscores.
+type Column =
+  | seed
+  | recoveries
+  | pages_repaired
+  | pages_rescued
+  | excess_ticks
+  | wrong_results
+  | wrong_checkpoints
+  | recovering_since
+  | results_accepted
+  | longest_wait
+  | extras_not_begun
+
+fn Column.cell(self, flight: Simulation) -> Text {
+  match self {
+    :seed => "{flight.scenario.seed}"
+    :recoveries => "{flight.recoveries.count(recovery => recovery.rejoined is not none)}"
+    :pages_repaired => "{flight.pages_repaired()}"
+    :pages_rescued => "{flight.pages_rescued()}"
+    :excess_ticks => "{flight.judge.faults.excess_ticks()}"
+    :wrong_results => "{flight.wrong_results()}"
+    :wrong_checkpoints => "{flight.judge.wrong_checkpoints}"
+    :recovering_since => {
+      unfinished = flight.recoveries.first_where(recovery => recovery.rejoined is none)
+      if unfinished is some(recovery) { "{recovery.began}" } else { "" }
+    }
+    :results_accepted => "{flight.station.results.size}"
+    :longest_wait => "{flight.longest_wait}"
+    :extras_not_begun => "{flight.craft.extras_not_begun().size}"
+  }
+}
+
+pub fn csv_header() -> Text {
+  Column.all.map(column => column.name.replace("_", " ")).join(",") + "\n"
+}
 
 pub fn csv_line(flight: Simulation) -> Text {
-  unfinished = flight.recoveries.first_where(recovery => recovery.rejoined is none)
-  cells: List<Text> = [
-    "{flight.scenario.seed}",
-    "{flight.recoveries.count(recovery => recovery.rejoined is not none)}",
-    "{flight.pages_repaired()}",
-    "{flight.pages_rescued()}",
-    "{flight.judge.faults.excess_ticks()}",
-    "{flight.wrong_results()}",
-    "{flight.judge.wrong_checkpoints}",
-    if unfinished is some(recovery) { "{recovery.began}" } else { "" },
-    "{flight.station.results.size}",
-    "{flight.longest_wait}",
-    "{flight.craft.extras_not_begun().size}",
-  ]
-
-  "{cells.join(",")}\n"
+  Column.all.map(column => column.cell(flight)).join(",") + "\n"
 }
 
 fn restarts(flight: Simulation) -> Text { restarts_begun(flight) + extras_never_begun(flight) }
