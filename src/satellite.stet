@@ -326,8 +326,24 @@ fn Satellite.deliver(edit self, now: Size, letter: Letter) {
 }
 
 fn Satellite.send_heartbeat(edit self, now: Size, id: Id) {
-  // What's right for the commands that it has executed is right for all of the ground's.
-  prove every commands: List<Command> {
+  @send_downlink(now, id)
+  @send_letters(now, id)
+  @computers[id].note_questions(now)
+}
+
+fn Satellite.send_downlink(edit self, now: Size, id: Id) {
+  proof @history_agrees(id)
+  if @computers[id].downlink(now) is some(message) { @downlink.send(now, message) }
+}
+
+fn Satellite.send_letters(edit self, now: Size, id: Id) {
+  proof @history_agrees(id)
+  for letter in take @computers[id].letters(now / heartbeat_ticks) { @bus.send(now, letter) }
+}
+
+// What's right for the commands that a computer has executed is right for all of the ground's.
+proof fn Satellite.history_agrees(self, id: Id) {
+  claim every commands: List<Command> {
     if @follows(commands) {
       ideal.agree(@page_count(), @computers[id].memory.history, commands)
     }
@@ -335,8 +351,4 @@ fn Satellite.send_heartbeat(edit self, now: Size, id: Id) {
     // The ground's commands only extend those.
     ideal.past_is_fixed(@page_count(), @computers[id].memory.history, commands)
   }
-
-  if @computers[id].downlink(now) is some(message) { @downlink.send(now, message) }
-  for letter in take @computers[id].letters(now / heartbeat_ticks) { @bus.send(now, letter) }
-  @computers[id].note_questions(now)
 }
