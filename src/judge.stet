@@ -42,10 +42,7 @@ pub fn Judge.new(config: Config) -> Judge {
 pub fn Judge.note_command(edit self, command: Command) {
   claim @commands() == (old self).commands() + [command]
 
-  spec earlier = @flawless.history
   @right_results.push(@flawless.execute(command))
-  proof ideal.past_is_fixed(@flawless.pages.size, earlier, @flawless.history)
-  prove @flawless.history[..@flawless.history.size] == @flawless.history
   if @flawless.executed % @checkpoint_every == 0 {
     @right_checkpoints.add(Checkpoint { sequence: @flawless.executed, root: @flawless.tree.root() })
   }

@@ -332,11 +332,13 @@ fn Satellite.send_heartbeat(edit self, now: Size, id: Id) {
 }
 
 fn Satellite.send_downlink(edit self, now: Size, id: Id) {
+  // A sound computer's votes are right for its own history, and so for the ground's.
   proof @history_agrees(id)
   if @computers[id].downlink(now) is some(message) { @downlink.send(now, message) }
 }
 
 fn Satellite.send_letters(edit self, now: Size, id: Id) {
+  // The same goes for the checkpoints that it vouches for.
   proof @history_agrees(id)
   for letter in take @computers[id].letters(now / heartbeat_ticks) { @bus.send(now, letter) }
 }
